@@ -1,0 +1,12 @@
+# Notes
+
+## Open questions
+None.
+
+## Rules that must always hold
+1. My names come back in bytewise order, and a name comes before any longer one that begins with it.
+2. Equal names stay in the order that I gave them.
+3. No name is lost or repeated, even if it's empty, a duplicate or a prefix of another.
+4. Each shared length is what I'd count by comparing that name with the one before it.
+5. My text is never moved or changed, and sorting takes only a few words of memory for each name.
+6. A merge doesn't compare bytes again that it knows to match, so ten million long names sort in seconds.

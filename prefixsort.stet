@@ -1,0 +1,3 @@
+// A stable merge sort for long, nearly identical strings.
+
+pub module
