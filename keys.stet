@@ -1,0 +1,32 @@
+// A key holds what's known about a name next to an earlier one, its base: how many bytes they
+// share, and the name's first byte after those.
+//
+// Of two names with the same base, the one with the greater key sorts first. Either it stays with
+// the base for longer, or it leaves at the same place with a smaller byte. So the shared length is
+// in the high bits, and below it is the byte, counted down from 255. A name that has no byte left
+// gets 256, which puts it before every name that it's a prefix of.
+
+pub type Key = Int where it >= 0
+
+const byte_bits = 9
+const ended = 256
+
+// Returns the key of a name whose first `shared` bytes are those of its base. With 0, the base is
+// the empty name, which is how each sorted run begins.
+pub inline fn key_at(name: [u8], shared: Size) -> Key {
+  require shared <= name.size
+
+  (shared << byte_bits) + if shared < name.size { 255 - Int(name[shared]) } else { ended }
+}
+
+pub inline fn shared_length(key: Key) -> Size { key >> byte_bits }
+
+// Whether the name has no bytes after the shared ones, so that it's equal to its base.
+pub inline fn has_ended(key: Key) -> Bool { (key & ended) != 0 }
+
+// Returns the first position from `start` on at which the names differ, or one of them ends.
+pub inline fn first_difference(a: [u8], b: [u8], start: Size) -> Size {
+  require start <= a.size, start <= b.size
+
+  start + a[start..].common_prefix(b[start..]).size
+}
