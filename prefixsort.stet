@@ -1,3 +1,21 @@
-// A stable merge sort for long, nearly identical strings.
+// A stable merge sort for long, nearly identical strings. It remembers how much of each name
+// matches the one before it, so that merges skip those bytes, and it returns those lengths too.
 
 pub module
+
+import ./keys
+import ./runs
+
+// One place in the sorted order. `index` is the name's position in the input, and `shared` is the
+// number of leading bytes that it has in common with the name before it, or 0 for the first.
+pub data Place { index: Size, shared: Size }
+
+// Returns a Place for each name, in bytewise order. Equal names keep the order that they came in.
+pub fn sort(names: [Str]) -> List<Place> { sort_by(names, name => name.bytes) }
+
+// Like `sort`, for items of any type. `name_of` lends an item's name, which can be any bytes.
+pub fn sort_by<T: Any>(items: [T], name_of: pure fn(T) -> [u8]) -> List<Place> {
+  runs.sort(items.map(item => name_of(item))).map(entry => {
+    Place { index: entry.index, shared: keys.shared_length(entry.key) }
+  })
+}

@@ -1,0 +1,30 @@
+// The plain version that the tests compare with. It's written from the spec's words, a byte at a
+// time, and calls nothing in the package.
+
+// Returns each name's index and shared length, by an insertion sort.
+pub fn sort(names: [List<u8>]) -> List<(Int, Int)> {
+  var order = List<Int>()
+  for index, name in names {
+    var at = order.size
+    while at > 0 and is_less(name, names[order[at - 1]]) { at -= 1 }
+    order.insert(at, index)
+  }
+
+  List.filled_by(order.size, at => {
+    (order[at], if at == 0 { 0 } else { shared(names[order[at - 1]], names[order[at]]) })
+  })
+}
+
+fn is_less(a: [u8], b: [u8]) -> Bool {
+  for at in 0..min(a.size, b.size) {
+    if a[at] != b[at] { return a[at] < b[at] }
+  }
+
+  a.size < b.size
+}
+
+pub fn shared(a: [u8], b: [u8]) -> Int {
+  var count = 0
+  while count < a.size and count < b.size and a[count] == b[count] { count += 1 }
+  count
+}

@@ -1,0 +1,80 @@
+// Merges sorted runs of names, on one thread.
+//
+// In a run, each entry's key has the name before it as its base, and the first entry's has the
+// empty name. Merging keeps that true, so the keys of the last run hold the shared lengths.
+
+import ./keys { Key, first_difference, has_ended, key_at, shared_length }
+
+pub data Entry { key: Key, index: Size }
+
+// Returns a single run of all the names.
+pub fn sort(names: [[u8]]) -> List<Entry> {
+  singles = List.filled_by(names.size, index => Entry { key: key_at(names[index], 0), index })
+  merge_all(names, singles, List.filled_by(names.size + 1, at => at))
+}
+
+// Merges runs that lie end to end, where run k is `entries[bounds[k]..bounds[k + 1]]` and none is
+// empty. Of two equal names, the one from the earlier run goes first.
+pub fn merge_all(names: [[u8]], take entries: List<Entry>, bounds: [Int]) -> List<Entry> {
+  var merged = entries, spare = copy merged
+  merge_halves(names, bounds, edit spare, edit merged)
+  merged
+}
+
+// Both lists start with the same runs, and `merged` ends with the result. They swap roles at each
+// level, so nothing is copied back.
+simd fn merge_halves(names: [[u8]], bounds: [Int], edit spare: [Entry], edit merged: [Entry]) {
+  decreases bounds.size
+
+  if bounds.size <= 2 { return }
+  half = bounds.size / 2
+  merge_halves(names, bounds[..=half], edit merged, edit spare)
+  merge_halves(names, bounds[half..], edit merged, edit spare)
+
+  (start, middle, end) = (bounds[0], bounds[half], bounds[bounds.size - 1])
+  merge(names, spare[start..middle], spare[middle..end], edit merged[start..end])
+}
+
+// The heads `a` and `b` always have the same base, which is the name that was written last. If
+// their keys differ, the one that stays behind parts from the winner exactly where it parted from
+// that base, so its key is still right. Only a tie needs the text.
+//
+// The branches are deliberate. A version without them was slower, since it kept the processor from
+// running ahead to the text of the next tie.
+inline fn merge(names: [[u8]], left: [Entry], right: [Entry], edit out: [Entry]) {
+  require left.size > 0, right.size > 0, out.size == left.size + right.size
+
+  var i = 0, j = 0, a = left[0], b = right[0]
+  loop {
+    decreases out.size - i - j
+
+    var is_left_first = a.key >= b.key
+    if a.key == b.key and not has_ended(a.key) {
+      (a_name, b_name) = (names[a.index], names[b.index])
+      shared = first_difference(a_name, b_name, shared_length(a.key) + 1)
+      (a_key, b_key) = (key_at(a_name, shared), key_at(b_name, shared))
+      is_left_first = a_key >= b_key
+      if is_left_first { b.key = b_key } else { a.key = a_key }
+    }
+
+    if is_left_first {
+      out[i + j] = a
+      i += 1
+      if i == left.size { return finish(b, right[j + 1..], edit out[i + j..]) }
+      a = left[i]
+    } else {
+      out[i + j] = b
+      j += 1
+      if j == right.size { return finish(a, left[i + 1..], edit out[i + j..]) }
+      b = right[j]
+    }
+  }
+}
+
+// Writes what's left of a run. Its head is passed apart, since a tie may have changed that key.
+inline fn finish(head: Entry, rest: [Entry], edit out: [Entry]) {
+  require out.size == rest.size + 1
+
+  out[0] = head
+  for at, entry in rest { out[at + 1] = entry }
+}

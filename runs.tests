@@ -1,0 +1,32 @@
+// These tests give a merge keys that don't fit the text, to show which bytes it leaves unread.
+
+fn entry(name: Str, shared: Size, index: Size) -> Entry {
+  Entry { key: key_at(name, shared), index }
+}
+
+test "keys that differ settle a merge with no text at all" {
+  entries = [entry("bromo", 0, 0), entry("methyl", 0, 1), entry("ethyl", 0, 2)]
+  expect merge_all([], entries.list(), [0, 2, 3]) == [entries[0], entries[2], entries[1]]
+}
+
+test "the name that shares more with the last one written goes first, with no text at all" {
+  left = [entry("meth", 0, 0), entry("methyl", 4, 1)]
+  right = [entry("mono", 1, 2)]
+  var out = [left[0]; 2]
+  merge([], right, left[1..], edit out)
+  expect out == [left[1], right[0]]
+}
+
+test "two copies of the last name written keep their order, with no text at all" {
+  (left, right) = (entry("ethyl", 5, 0), entry("ethyl", 5, 1))
+  var out = [right; 2]
+  merge([], [left], [right], edit out)
+  expect out == [left, right]
+}
+
+test "a tie resumes just past the shared bytes and the cached one" {
+  (left, right) = (entry("methyl", 2, 0), entry("methoxy", 2, 1))
+  var out = [left; 2]
+  merge(["AAAhyl".bytes, "ZZZhoxy".bytes], [left], [right], edit out)
+  expect out == [right, entry("methyl", 4, 0)]
+}
