@@ -3,8 +3,7 @@
 
 pub module
 
-import ./keys
-import ./runs
+import ./passes
 
 // One place in the sorted order. `index` is the name's position in the input, and `shared` is the
 // number of leading bytes that it has in common with the name before it, or 0 for the first.
@@ -15,7 +14,5 @@ pub fn sort(names: [Str]) -> List<Place> { sort_by(names, name => name.bytes) }
 
 // Like `sort`, for items of any type. `name_of` lends an item's name, which can be any bytes.
 pub fn sort_by<T: Any>(items: [T], name_of: pure fn(T) -> [u8]) -> List<Place> {
-  runs.sort(items.map(item => name_of(item))).map(entry => {
-    Place { index: entry.index, shared: keys.shared_length(entry.key) }
-  })
+  passes.sort(items, name_of, passes.block_size_for(items.size))
 }

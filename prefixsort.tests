@@ -1,7 +1,5 @@
+import ./helpers { pairs, relatives }
 import ./plain
-import ./relatives
-
-fn pairs(places: [Place]) -> List<(Int, Int)> { places.map(place => (place.index, place.shared)) }
 
 fn agrees_with_plain(names: [List<u8>]) -> Bool {
   pairs(sort_by(names, name => name[..])) == plain.sort(names)
@@ -64,5 +62,5 @@ test "any names agree with the plain sort" (names: List<List<u8>>) {
 }
 
 test "closely related names agree with the plain sort" (seed: u64, count: u8) {
-  expect agrees_with_plain(relatives.make(seed, count))
+  expect agrees_with_plain(relatives(seed, count))
 }

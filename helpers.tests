@@ -1,11 +1,16 @@
-// Makes names that are hard to sort, for the generated tests.
+// What the tests of several modules share.
 
 import random
+import ./prefixsort { Place }
+
+pub fn pairs(places: [Place]) -> List<(Int, Int)> {
+  places.map(place => (place.index, place.shared))
+}
 
 // Each name is a prefix of an earlier one, with a few bytes added or changed. So there are many
 // empty names, duplicates, prefixes and long matches. The bytes include both extremes, and both
 // sides of the sign bit.
-pub fn make(seed: u64, count: Size) -> List<List<u8>> {
+pub fn relatives(seed: u64, count: Size) -> List<List<u8>> {
   var rng = random.new(seed)
   first = List.filled_by(rng.below(140), _ => any_byte(edit rng))
   var names = List<List<u8>>()

@@ -1,0 +1,184 @@
+// Sorts a long list in two passes, each of which runs on all cores.
+//
+// A tie has to read text, and in one large merge nearly every such read would miss the cache. So
+// the merging is done in groups whose text fits there:
+// 1. Each block of neighbours in the input is sorted, and then cut into pieces at the splitters,
+//    which are names that divide the whole order about evenly.
+// 2. Each bucket, which is all that lies between two splitters, is merged from one piece of each
+//    block. The buckets, end to end, are the result.
+
+import parallel
+import random
+import ./keys { first_difference, key_at, shared_length }
+import ./prefixsort { Place }
+import ./runs { Entry }
+
+// Half or twice this size took about as long, on names of a hundred bytes.
+const usual_block_size = 16_384
+
+// With this many samples for each, few buckets come out over twice the size of a block.
+const samples_per_bucket = 16
+
+// The index breaks ties, so that copies of one name are spread over buckets in their input order.
+data Splitter { name: [u8], index: Size }
+
+// Each block has `size` entries, apart from the last, and a row of `cuts` with its pieces' bounds.
+type Blocks { size: Size, count: Size, bucket_count: Size, entries: List<Entry>, cuts: List<Int> }
+
+// The table of cuts has a word for each pair of a block and a bucket. Blocks grow for very long
+// lists, to keep that to about a quarter of a word for each name.
+pub fn block_size_for(count: Size) -> Size { max(usual_block_size, 2 * count.isqrt()) }
+
+pub fn sort<T: Any>(items: [T], name_of: pure fn(T) -> [u8], block_size: Size) -> List<Place> {
+  require block_size > 0
+
+  if items.size <= block_size {
+    return runs.sort(items.map(item => name_of(item))).map(entry => {
+      Place { index: entry.index, shared: shared_length(entry.key) }
+    })
+  }
+
+  splitters = choose_splitters(items, name_of, items.size.ceil_div(block_size))
+  merge_buckets(items, name_of, sort_blocks(items, name_of, block_size, splitters))
+}
+
+// Returns the splitters in order. They only decide how evenly the work is shared, and any others
+// would give the same result.
+fn choose_splitters<T: Any>(
+  items: [T],
+  name_of: pure fn(T) -> [u8],
+  bucket_count: Size,
+) -> List<Splitter> {
+  require 0 < bucket_count <= items.size
+
+  // One name is picked from each stretch of the input, at random, since generated names often
+  // repeat in a cycle that a fixed stride could fall in step with.
+  sample_count = min(items.size, bucket_count * samples_per_bucket)
+  var rng = random.new(0)
+  picks = List.filled_by(sample_count, k => {
+    rng.between(share(items.size, k, sample_count), share(items.size, k + 1, sample_count) - 1)
+  })
+
+  sample = runs.sort(picks.map(index => name_of(items[index])))
+  List.filled_by(bucket_count - 1, k => {
+    index = picks[sample[share(sample_count, k + 1, bucket_count)].index]
+    Splitter { name: name_of(items[index]), index }
+  })
+}
+
+// Returns how much of `total` is in the first `taken` of `parts` nearly equal parts.
+fn share(total: Size, taken: Size, parts: Size) -> Size {
+  require parts > 0
+
+  Size(i128(total) * taken / parts)
+}
+
+fn sort_blocks<T: Any>(
+  items: [T],
+  name_of: pure fn(T) -> [u8],
+  size: Size,
+  splitters: [Splitter],
+) -> Blocks {
+  require size > 0
+
+  (count, bucket_count) = (items.size.ceil_div(size), splitters.size + 1)
+  var entries = List.filled(items.size, Entry { key: 0, index: 0 })
+  var cuts = List.filled(count * (bucket_count + 1), 0)
+  parallel.each_index(count, block => {
+    edit run = entries.chunk_up_to(block, size)
+    edit row = cuts.chunk(block, bucket_count + 1)
+    start = block * size
+    names = items[start..start + run.size].map(item => name_of(item))
+    sort_block(names, start, splitters, edit run, edit row)
+  })
+
+  Blocks { size, count, bucket_count, entries, cuts }
+}
+
+// Sorts the names that begin at `start` in the input, and cuts them while their text is in cache.
+fn sort_block(
+  names: [[u8]],
+  start: Size,
+  splitters: [Splitter],
+  edit run: [Entry],
+  edit cuts: [Int],
+) {
+  require run.size == names.size, cuts.size == splitters.size + 2
+
+  for at, entry in runs.sort(names) { run[at] = Entry { ..entry, index: start + entry.index } }
+
+  cuts[0] = 0
+  for k, splitter in splitters {
+    cuts[k + 1] = cuts[k] + run[cuts[k]..].partition_point(entry => {
+      (names[entry.index - start], entry.index) < (splitter.name, splitter.index)
+    })
+  }
+
+  cuts[splitters.size + 1] = run.size
+}
+
+fn Blocks.piece(self, block: Int, bucket: Int) -> [Entry] {
+  cut = block * (@bucket_count + 1) + bucket
+  @entries[block * @size..][@cuts[cut]..@cuts[cut + 1]]
+}
+
+// Returns where each bucket begins in the result, and where the last one ends.
+fn Blocks.bucket_bounds(self) -> List<Int> {
+  var bounds = List.filled(@bucket_count + 1, 0)
+  for row in @cuts.chunks(bounds.size) {
+    for k, cut in row { bounds[k] += cut }
+  }
+
+  bounds
+}
+
+fn merge_buckets<T: Any>(items: [T], name_of: pure fn(T) -> [u8], blocks: Blocks) -> List<Place> {
+  bounds = blocks.bucket_bounds()
+  var places = List.filled(items.size, Place { index: 0, shared: 0 })
+  parallel.parts(edit places, bounds, (bucket, edit out) => {
+    merge_bucket(items, name_of, blocks, bucket, edit out)
+  })
+
+  // A bucket's first name hasn't yet been compared with the last one of the bucket before.
+  for at in bounds {
+    if 0 < at < places.size {
+      (before, after) = (items[places[at - 1].index], items[places[at].index])
+      places[at].shared = first_difference(name_of(before), name_of(after), 0)
+    }
+  }
+
+  places
+}
+
+fn merge_bucket<T: Any>(
+  items: [T],
+  name_of: pure fn(T) -> [u8],
+  blocks: Blocks,
+  bucket: Int,
+  edit out: [Place],
+) {
+  // The bucket's names are scattered over the input, so the merge gets its own short list of them,
+  // and `indexes` leads back. Taking the blocks in order is what keeps the sort stable.
+  var entries = List<Entry>(), indexes = List<Size>(), bounds: List<Int> = [0]
+  entries.reserve(out.size)
+  indexes.reserve(out.size)
+  for block in 0..blocks.count {
+    piece = blocks.piece(block, bucket)
+    for entry in piece {
+      entries.push(Entry { ..entry, index: indexes.size })
+      indexes.push(entry.index)
+    }
+
+    if not piece.is_empty() { bounds.push(entries.size) }
+  }
+
+  names = indexes.map(index => name_of(items[index]))
+  for at, entry in entries { names[at].prefetch(shared_length(entry.key)) }
+
+  // The name before each piece went to another bucket, so the piece has to begin a new run.
+  for at in bounds[..bounds.size - 1] { entries[at].key = key_at(names[at], 0) }
+
+  for at, entry in runs.merge_all(names, entries, bounds) {
+    out[at] = Place { index: indexes[entry.index], shared: shared_length(entry.key) }
+  }
+}

@@ -1,0 +1,56 @@
+import ./helpers { pairs, relatives }
+import ./plain
+
+// Small blocks give a short list the many pieces and buckets of a long one.
+type BlockSize = Int where 1 <= it <= 40
+
+fn bytes_of(name: List<u8>) -> [u8] { name[..] }
+
+test "blocks of any size agree with the plain sort" (seed: u64, count: u8, size: BlockSize) {
+  names = relatives(seed, count)
+  expect pairs(sort(names, bytes_of, size)) == plain.sort(names)
+}
+
+test "a last block that's full, short or a single name agrees with the plain sort" {
+  names = relatives(1, each(7, 8, 9, 15, 16, 17, 200))
+  expect pairs(sort(names, bytes_of, 8)) == plain.sort(names)
+}
+
+// These can repeat, which leaves buckets empty, or be missing, which makes one bucket of it all.
+test "any splitters give the same result" (seed: u64, size: BlockSize, picks: List<u8>) {
+  names = relatives(seed, 60)
+  splitters = picks
+    .map(pick => Int(pick) % names.size)
+    .sorted_by(index => (names[index][..], index))
+    .map(index => Splitter { name: names[index], index })
+
+  blocks = sort_blocks(names, bytes_of, size, splitters)
+  expect pairs(merge_buckets(names, bytes_of, blocks)) == plain.sort(names)
+}
+
+type Pattern = rising | falling | all_equal | two_names | cycle
+
+test "the buckets are about even, whatever pattern the input has" {
+  pattern = each(Pattern.all)
+  names = List.filled_by(4096, at => {
+    number = match pattern {
+      :rising => at
+      :falling => 4096 - at
+      :all_equal => 0
+      :two_names => at % 2
+      :cycle => at % 16
+    }
+
+    number.zero_pad(4).into_bytes()
+  })
+
+  blocks = sort_blocks(names, bytes_of, 256, choose_splitters(names, bytes_of, 16))
+  bounds = blocks.bucket_bounds()
+  for k in 0..16 { expect bounds[k + 1] - bounds[k] <= 2 * 256 }
+}
+
+test "the table of cuts stays small, however long the list is" {
+  count = each(20_000, 10_000_000, 70_000_000, 1 << 32, 1 << 48)
+  blocks = count.ceil_div(block_size_for(count))
+  expect blocks * (blocks + 1) <= count / 3
+}
