@@ -135,6 +135,8 @@ fn Blocks.bucket_bounds(self) -> List<Int> {
 fn merge_buckets<T: Any>(items: [T], name_of: pure fn(T) -> [u8], blocks: Blocks) -> List<Place> {
   bounds = blocks.bucket_bounds()
   var places = List.filled(items.size, Place { index: 0, shared: 0 })
+
+  // allow(slow-guard): the bounds are checked once for the whole sort.
   parallel.parts(edit places, bounds, (bucket, edit out) => {
     merge_bucket(items, name_of, blocks, bucket, edit out)
   })

@@ -14,5 +14,16 @@ pub fn sort(names: [Str]) -> List<Place> { sort_by(names, name => name.bytes) }
 
 // Like `sort`, for items of any type. `name_of` lends an item's name, which can be any bytes.
 pub fn sort_by<T: Any>(items: [T], name_of: pure fn(T) -> [u8]) -> List<Place> {
+  // No name is lost or repeated.
+  tested claim result.map(place => Int(place.index)).sorted() == range_list(0, items.size)
+
+  // The order is bytewise and stable, and the shared lengths are exact.
+  tested claim if result.first() is some(first) { first.shared == 0 }
+  tested claim every at in 1..result.size {
+    (before, after) = (result[at - 1].index, result[at].index)
+    (a, b) = (name_of(items[before]), name_of(items[after]))
+    (a.less(b) or (a == b and before < after)) and result[at].shared == a.common_prefix(b).size
+  }
+
   passes.sort(items, name_of, passes.block_size_for(items.size))
 }

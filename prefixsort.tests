@@ -64,3 +64,15 @@ test "any names agree with the plain sort" (names: List<List<u8>>) {
 test "closely related names agree with the plain sort" (seed: u64, count: u8) {
   expect agrees_with_plain(relatives(seed, count))
 }
+
+// The plain sort would take too long here, so the standard one gives the order.
+test "lists on both sides of the size of a block agree with the standard sort" {
+  names = List.filled_by(each(16_384, 16_385), at => "{at * 7919 % 5000}")
+  order = List.filled_by(names.size, at => at).sorted_by(at => names[at][..])
+  places = sort_by(names, name => name.bytes)
+  expect places.map(place => Int(place.index)) == order
+  expect places[0].shared == 0
+  for at in 1..order.size {
+    expect places[at].shared == plain.shared(names[order[at - 1]], names[order[at]])
+  }
+}

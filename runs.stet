@@ -22,12 +22,14 @@ pub fn merge_all(names: [[u8]], take entries: List<Entry>, bounds: [Int]) -> Lis
 }
 
 // Both lists start with the same runs, and `merged` ends with the result. They swap roles at each
-// level, so nothing is copied back.
+// level, so nothing is copied back. `simd` is for the newer bit instructions that it allows.
 simd fn merge_halves(names: [[u8]], bounds: [Int], edit spare: [Entry], edit merged: [Entry]) {
   decreases bounds.size
 
   if bounds.size <= 2 { return }
   half = bounds.size / 2
+
+  // allow(deep-input): each level halves the number of runs.
   merge_halves(names, bounds[..=half], edit merged, edit spare)
   merge_halves(names, bounds[half..], edit merged, edit spare)
 
