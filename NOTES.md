@@ -10,3 +10,7 @@ None.
 4. Each shared length is what I'd count by comparing that name with the one before it.
 5. My text is never moved or changed, and sorting takes only a few words of memory for each name.
 6. A merge doesn't compare bytes again that it knows to match, so ten million long names sort in seconds.
+
+## Other rules
+- The result is the same on any number of cores.
+- `name_of` may be called several times for an item, and from any thread, so it should be cheap.
