@@ -1,0 +1,85 @@
+// Holds the characters that one group's ties will need, in aligned lines of 64 bytes. A tie there
+// is a single vector comparison, with no pointer to follow and no length to look at.
+//
+// A name's cached form begins after the bytes that the whole group shares, and is ended by a zero
+// byte. So a name that's longer than `reach`, or has a zero of its own, is only seen up to there.
+//
+// Every name's first line is in one plane, its second line in the next plane, and so on. That keeps
+// the lines that a level of merging uses close together, and a few long names don't spread them
+// out.
+
+import cpu/simd512
+
+pub const line_size = 64
+
+// These two limits come from the fields of a slot (slots.stet).
+pub const reach = 254
+pub const max_names = 1 << 16
+
+// How many names ahead their text is prefetched.
+const lookahead = 24
+
+type PlaneSize = u32 where it <= (max_names + 1) * line_size
+
+pub type Cache { plane_size: PlaneSize = 0, pub readonly bytes: List<u8> = [] }
+
+pub fn Cache.new() -> Cache { Cache {} }
+
+// Returns where a name's line begins in `bytes`. A plane's first line is spare.
+pub inline fn Cache.line(self, plane: u32, index: u32) -> u32 {
+  require plane <= reach / line_size, index < max_names
+
+  plane * @plane_size + (index + 1) * line_size
+}
+
+// Replaces the cached names, and leaves out the first `skip` bytes of each.
+pub simd fn Cache.load(edit self, names: [[u8]], skip: Size) {
+  require names.size <= max_names
+
+  simd512.enable()
+  var longest = skip
+  for name in names { longest = max(longest, name.size) }
+
+  plane_size = (names.size + 1) * line_size
+  @plane_size = PlaneSize(plane_size)
+  @bytes.grow_to((min(longest - skip, reach) / line_size + 1) * plane_size, 0)
+
+  // This goes backward, because `store` may write over the line before a name's own.
+  edit bytes = @bytes[..]
+  for index, name in reverse names {
+    if names.get(index - lookahead) is some(next) { prefetch(next, skip) }
+    store(name.first_items(skip + reach), skip, edit bytes, (index + 1) * line_size, plane_size)
+  }
+}
+
+inline fn prefetch(name: [u8], skip: Size) {
+  last = min(name.size - 1, skip + reach)
+  name.prefetch(last)
+  name.prefetch(min(skip + line_size, last))
+  name.prefetch(skip)
+}
+
+inline fn store(name: [u8], skip: Size, edit bytes: [u8], first_line: Size, plane_size: Size) {
+  var from = skip, line = first_line
+  while name.size - from >= line_size {
+    copy_line(name[from..][..line_size], edit bytes[line..][..line_size])
+    from += line_size
+    line += plane_size
+  }
+
+  // Copying a whole line that ends where the name does takes no branch on the length that's left.
+  end = line + name.size - from
+  if name.size >= line_size {
+    copy_line(name[name.size - line_size..], edit bytes[end - line_size..end])
+  } else {
+    bytes[line..end].copy_from(name[from..])
+  }
+
+  bytes[end] = 0
+}
+
+inline fn copy_line(from: [u8], edit to: [u8]) {
+  require from.size == line_size, to.size == line_size
+
+  for k in 0..line_size { to[k] = from[k] }
+}
