@@ -19,6 +19,11 @@ pub inline fn key_at(name: [u8], shared: Size) -> Key {
   (shared << byte_bits) + if shared < name.size { 255 - Int(name[shared]) } else { ended }
 }
 
+// The same, for a name that isn't at hand. `byte` is none if it ends after the shared bytes.
+pub inline fn key_of(shared: Size, byte: u8?) -> Key {
+  (shared << byte_bits) + if byte is some(next) { 255 - Int(next) } else { ended }
+}
+
 pub inline fn shared_length(key: Key) -> Size { key >> byte_bits }
 
 // Whether the name has no bytes after the shared ones, so that it's equal to its base.

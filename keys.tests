@@ -4,6 +4,7 @@ test "a key gives back its shared length, and whether the name ends there" {
   key = key_at(name, shared)
   expect shared_length(key) == shared
   expect has_ended(key) == (shared == 3)
+  expect key_of(shared, name.get(shared)) == key
 }
 
 test "a name that shares more with the base has the greater key, whatever its next byte is" {

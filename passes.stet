@@ -9,12 +9,18 @@
 
 import parallel
 import random
-import ./keys { first_difference, key_at, shared_length }
+import ./cache { Cache }
+import ./groups
+import ./keys { first_difference, shared_length }
 import ./prefixsort { Place }
 import ./runs { Entry }
 
-// Half or twice this size took about as long, on names of a hundred bytes.
-const usual_block_size = 16_384
+// The lanes are full at a multiple of 1,024. An odd multiple keeps their parts of a list from
+// competing for the same places in the processor's cache.
+const usual_block_size = 15 * 1024
+
+// A pass is shared among the cores in at most this many batches, which each reuse one Cache.
+const batch_count = 128
 
 // With this many samples for each, few buckets come out over twice the size of a block.
 const samples_per_bucket = 16
@@ -33,13 +39,18 @@ pub fn sort<T: Any>(items: [T], name_of: pure fn(T) -> [u8], block_size: Size) -
   require block_size > 0
 
   if items.size <= block_size {
-    return runs.sort(items.map(item => name_of(item))).map(entry => {
+    return sort_group(items.map(item => name_of(item))).map(entry => {
       Place { index: entry.index, shared: shared_length(entry.key) }
     })
   }
 
   splitters = choose_splitters(items, name_of, items.size.ceil_div(block_size))
-  merge_buckets(items, name_of, sort_blocks(items, name_of, block_size, splitters))
+  merge_buckets(items, name_of, splitters, sort_blocks(items, name_of, block_size, splitters))
+}
+
+fn sort_group(names: [[u8]]) -> List<Entry> {
+  var cache = Cache.new()
+  groups.sort(names, groups.skip_for(names), edit cache)
 }
 
 // Returns the splitters in order. They only decide how evenly the work is shared, and any others
@@ -59,7 +70,7 @@ fn choose_splitters<T: Any>(
     rng.between(share(items.size, k, sample_count), share(items.size, k + 1, sample_count) - 1)
   })
 
-  sample = runs.sort(picks.map(index => name_of(items[index])))
+  sample = sort_group(picks.map(index => name_of(items[index])))
   List.filled_by(bucket_count - 1, k => {
     index = picks[sample[share(sample_count, k + 1, bucket_count)].index]
     Splitter { name: name_of(items[index]), index }
@@ -84,12 +95,24 @@ fn sort_blocks<T: Any>(
   (count, bucket_count) = (items.size.ceil_div(size), splitters.size + 1)
   var entries = List.filled(items.size, Entry { key: 0, index: 0 })
   var cuts = List.filled(count * (bucket_count + 1), 0)
-  parallel.each_index(count, block => {
-    edit run = entries.chunk_up_to(block, size)
-    edit row = cuts.chunk(block, bucket_count + 1)
-    start = block * size
-    names = items[start..start + run.size].map(item => name_of(item))
-    sort_block(names, start, splitters, edit run, edit row)
+  batch_size = count.ceil_div(batch_count)
+  parallel.each_index(count.ceil_div(batch_size), batch => {
+    edit batch_entries = entries.chunk_up_to(batch, batch_size * size)
+    edit batch_cuts = cuts.chunk_up_to(batch, batch_size * (bucket_count + 1))
+    var cache = Cache.new()
+    for k in 0..batch_entries.size.ceil_div(size) {
+      edit run = batch_entries.chunk_up_to(k, size)
+      start = (batch * batch_size + k) * size
+      names = items[start..start + run.size].map(item => name_of(item))
+      sort_block(
+        names,
+        start,
+        splitters,
+        edit cache,
+        edit run,
+        edit batch_cuts.chunk(k, bucket_count + 1),
+      )
+    }
   })
 
   Blocks { size, count, bucket_count, entries, cuts }
@@ -100,12 +123,15 @@ fn sort_block(
   names: [[u8]],
   start: Size,
   splitters: [Splitter],
+  edit cache: Cache,
   edit run: [Entry],
   edit cuts: [Int],
 ) {
   require run.size == names.size, cuts.size == splitters.size + 2
 
-  for at, entry in runs.sort(names) { run[at] = Entry { ..entry, index: start + entry.index } }
+  for at, entry in groups.sort(names, groups.skip_for(names), edit cache) {
+    run[at] = Entry { ..entry, index: start + entry.index }
+  }
 
   cuts[0] = 0
   for k, splitter in splitters {
@@ -132,13 +158,27 @@ fn Blocks.bucket_bounds(self) -> List<Int> {
   bounds
 }
 
-fn merge_buckets<T: Any>(items: [T], name_of: pure fn(T) -> [u8], blocks: Blocks) -> List<Place> {
+fn merge_buckets<T: Any>(
+  items: [T],
+  name_of: pure fn(T) -> [u8],
+  splitters: [Splitter],
+  blocks: Blocks,
+) -> List<Place> {
   bounds = blocks.bucket_bounds()
   var places = List.filled(items.size, Place { index: 0, shared: 0 })
 
+  batch_size = blocks.bucket_count.ceil_div(batch_count)
+  batch_bounds =
+    List.filled_by(batch_count + 1, batch => bounds[min(batch * batch_size, blocks.bucket_count)])
+
   // allow(slow-guard): the bounds are checked once for the whole sort.
-  parallel.parts(edit places, bounds, (bucket, edit out) => {
-    merge_bucket(items, name_of, blocks, bucket, edit out)
+  parallel.parts(edit places, batch_bounds, (batch, edit batch_places) => {
+    var cache = Cache.new()
+    for bucket in batch * batch_size..min((batch + 1) * batch_size, blocks.bucket_count) {
+      edit out =
+        batch_places[bounds[bucket] - batch_bounds[batch]..bounds[bucket + 1] - batch_bounds[batch]]
+      merge_bucket(items, name_of, blocks, bucket, skip_in(splitters, bucket), edit cache, edit out)
+    }
   })
 
   // A bucket's first name hasn't yet been compared with the last one of the bucket before.
@@ -152,35 +192,31 @@ fn merge_buckets<T: Any>(items: [T], name_of: pure fn(T) -> [u8], blocks: Blocks
   places
 }
 
+// Every name between two splitters begins with the bytes that those two share.
+fn skip_in(splitters: [Splitter], bucket: Int) -> Size {
+  if not (0 < bucket < splitters.size) { return 0 }
+  first_difference(splitters[bucket - 1].name, splitters[bucket].name, 0)
+}
+
 fn merge_bucket<T: Any>(
   items: [T],
   name_of: pure fn(T) -> [u8],
   blocks: Blocks,
   bucket: Int,
+  skip: Size,
+  edit cache: Cache,
   edit out: [Place],
 ) {
   // The bucket's names are scattered over the input, so the merge gets its own short list of them,
   // and `indexes` leads back. Taking the blocks in order is what keeps the sort stable.
-  var entries = List<Entry>(), indexes = List<Size>(), bounds: List<Int> = [0]
-  entries.reserve(out.size)
+  var indexes = List<Size>()
   indexes.reserve(out.size)
   for block in 0..blocks.count {
-    piece = blocks.piece(block, bucket)
-    for entry in piece {
-      entries.push(Entry { ..entry, index: indexes.size })
-      indexes.push(entry.index)
-    }
-
-    if not piece.is_empty() { bounds.push(entries.size) }
+    for entry in blocks.piece(block, bucket) { indexes.push(entry.index) }
   }
 
   names = indexes.map(index => name_of(items[index]))
-  for at, entry in entries { names[at].prefetch(shared_length(entry.key)) }
-
-  // The name before each piece went to another bucket, so the piece has to begin a new run.
-  for at in bounds[..bounds.size - 1] { entries[at].key = key_at(names[at], 0) }
-
-  for at, entry in runs.merge_all(names, entries, bounds) {
+  for at, entry in groups.sort(names, skip, edit cache) {
     out[at] = Place { index: indexes[entry.index], shared: shared_length(entry.key) }
   }
 }

@@ -25,7 +25,7 @@ test "any splitters give the same result" (seed: u64, size: BlockSize, picks: Li
     .map(index => Splitter { name: names[index], index })
 
   blocks = sort_blocks(names, bytes_of, size, splitters)
-  expect pairs(merge_buckets(names, bytes_of, blocks)) == plain.sort(names)
+  expect pairs(merge_buckets(names, bytes_of, splitters, blocks)) == plain.sort(names)
 }
 
 type Pattern = rising | falling | all_equal | two_names | cycle

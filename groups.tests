@@ -1,0 +1,56 @@
+import ./helpers { relatives }
+import ./plain
+
+// Returns each entry's index and shared length, and checks the byte in its key.
+fn pairs(names: [List<u8>], run: [Entry]) -> List<(Int, Int)> {
+  run.map(entry => {
+    expect entry.key == key_at(names[entry.index], shared_length(entry.key))
+    (Int(entry.index), Int(shared_length(entry.key)))
+  })
+}
+
+fn borrowed(names: [List<u8>]) -> List<[u8]> { names.map(name => name[..]) }
+
+// Relatives have zeros, and after a stem they also end or differ on both sides of the reach.
+fn after_stem(seed: u64, count: Size, stem: Size) -> List<List<u8>> {
+  relatives(seed, count).map(name => List.filled(stem, u8('C')) + name)
+}
+
+test "lanes agree with the plain sort, whatever is skipped or out of reach" (
+  seed: u64,
+  count: u8,
+  skip: u8,
+  rest: u8,
+) {
+  names = after_stem(seed, Int(count) + 1, Int(skip) + rest)
+  var cache = Cache.new()
+  expect pairs(names, sort_in_lanes(borrowed(names), skip, edit cache)) == plain.sort(names)
+}
+
+test "names that only differ after a zero, or past the reach, are sorted by their text" {
+  stem = List.filled(each(0, 1, 252, 253, 254, 255), u8('C'))
+  tails: List<List<u8>> = [[0, 2], [1], [0], [], [0, 1], [2, 2], [0, 0], [], [2, 1], [0, 1]]
+  names = tails.map(tail => stem + tail) + [[u8('B')], [u8('D')]]
+  var cache = Cache.new()
+  expect pairs(names, sort_in_lanes(borrowed(names), 0, edit cache)) == plain.sort(names)
+}
+
+test "a group that's too large for the cache is sorted in parts" {
+  names = relatives(3, 100)
+  var cache = Cache.new()
+  run = sort_in_parts(borrowed(names), 0, edit cache, each(33, 50, 99))
+  expect pairs(names, run) == plain.sort(names)
+}
+
+test "groups on both sides of the least for lanes agree with the plain sort" {
+  names = after_stem(4, each(least_for_lanes - 1, least_for_lanes), 40)
+  var cache = Cache.new()
+  expect pairs(names, sort(borrowed(names), 40, edit cache)) == plain.sort(names)
+}
+
+test "only a stem that's worth it is skipped" {
+  stem = "C".repeat(40)
+  expect skip_for([]) == 0
+  expect skip_for([stem + "OH", stem + "ON", stem + "O"].map(name => name.bytes)) == 41
+  expect skip_for([stem + "OH", stem + "ON", "CCO"].map(name => name.bytes)) == 0
+}
