@@ -11,7 +11,7 @@ import parallel
 import random
 import ./cache { Cache }
 import ./groups
-import ./keys { first_difference, shared_length }
+import ./keys { first_difference, key_at, shared_length }
 import ./prefixsort { Place }
 import ./runs { Entry }
 
@@ -24,9 +24,6 @@ const batch_count = 128
 
 // With this many samples for each, few buckets come out over twice the size of a block.
 const samples_per_bucket = 16
-
-// The index breaks ties, so that copies of one name are spread over buckets in their input order.
-data Splitter { name: [u8], index: Size }
 
 // Each block has `size` entries, apart from the last, and a row of `cuts` with its pieces' bounds.
 type Blocks { size: Size, count: Size, bucket_count: Size, entries: List<Entry>, cuts: List<Int> }
@@ -53,13 +50,13 @@ fn sort_group(names: [[u8]]) -> List<Entry> {
   groups.sort(names, groups.skip_for(names), edit cache)
 }
 
-// Returns the splitters in order. They only decide how evenly the work is shared, and any others
-// would give the same result.
+// Returns the splitters, as a run. They only decide how evenly the work is shared, and any others
+// would give the same result. Their indexes spread copies of one name over several buckets.
 fn choose_splitters<T: Any>(
   items: [T],
   name_of: pure fn(T) -> [u8],
   bucket_count: Size,
-) -> List<Splitter> {
+) -> List<Entry> {
   require 0 < bucket_count <= items.size
 
   // One name is picked from each stretch of the input, at random, since generated names often
@@ -71,9 +68,17 @@ fn choose_splitters<T: Any>(
   })
 
   sample = sort_group(picks.map(index => name_of(items[index])))
-  List.filled_by(bucket_count - 1, k => {
-    index = picks[sample[share(sample_count, k + 1, bucket_count)].index]
-    Splitter { name: name_of(items[index]), index }
+  run_of(items, name_of, List.filled_by(bucket_count - 1, k => {
+    Size(picks[sample[share(sample_count, k + 1, bucket_count)].index])
+  }))
+}
+
+// Gives keys to items that are already in order.
+fn run_of<T: Any>(items: [T], name_of: pure fn(T) -> [u8], indexes: [Size]) -> List<Entry> {
+  List.filled_by(indexes.size, at => {
+    name = name_of(items[indexes[at]])
+    shared = if at == 0 { 0 } else { first_difference(name_of(items[indexes[at - 1]]), name, 0) }
+    Entry { key: key_at(name, shared), index: indexes[at] }
   })
 }
 
@@ -88,7 +93,7 @@ fn sort_blocks<T: Any>(
   items: [T],
   name_of: pure fn(T) -> [u8],
   size: Size,
-  splitters: [Splitter],
+  splitters: [Entry],
 ) -> Blocks {
   require size > 0
 
@@ -102,15 +107,15 @@ fn sort_blocks<T: Any>(
     var cache = Cache.new()
     for k in 0..batch_entries.size.ceil_div(size) {
       edit run = batch_entries.chunk_up_to(k, size)
-      start = (batch * batch_size + k) * size
-      names = items[start..start + run.size].map(item => name_of(item))
+      edit row = batch_cuts.chunk(k, bucket_count + 1)
       sort_block(
-        names,
-        start,
+        items,
+        name_of,
+        (batch * batch_size + k) * size,
         splitters,
         edit cache,
         edit run,
-        edit batch_cuts.chunk(k, bucket_count + 1),
+        edit row,
       )
     }
   })
@@ -119,27 +124,24 @@ fn sort_blocks<T: Any>(
 }
 
 // Sorts the names that begin at `start` in the input, and cuts them while their text is in cache.
-fn sort_block(
-  names: [[u8]],
+fn sort_block<T: Any>(
+  items: [T],
+  name_of: pure fn(T) -> [u8],
   start: Size,
-  splitters: [Splitter],
+  splitters: [Entry],
   edit cache: Cache,
   edit run: [Entry],
   edit cuts: [Int],
 ) {
-  require run.size == names.size, cuts.size == splitters.size + 2
+  require run.size > 0, cuts.size == splitters.size + 2
 
+  names = items[start..start + run.size].map(item => name_of(item))
   for at, entry in groups.sort(names, groups.skip_for(names), edit cache) {
     run[at] = Entry { ..entry, index: start + entry.index }
   }
 
   cuts[0] = 0
-  for k, splitter in splitters {
-    cuts[k + 1] = cuts[k] + run[cuts[k]..].partition_point(entry => {
-      (names[entry.index - start], entry.index) < (splitter.name, splitter.index)
-    })
-  }
-
+  for k, rank in runs.ranks(index => name_of(items[index]), run, splitters) { cuts[k + 1] = rank }
   cuts[splitters.size + 1] = run.size
 }
 
@@ -161,7 +163,7 @@ fn Blocks.bucket_bounds(self) -> List<Int> {
 fn merge_buckets<T: Any>(
   items: [T],
   name_of: pure fn(T) -> [u8],
-  splitters: [Splitter],
+  splitters: [Entry],
   blocks: Blocks,
 ) -> List<Place> {
   bounds = blocks.bucket_bounds()
@@ -193,9 +195,8 @@ fn merge_buckets<T: Any>(
 }
 
 // Every name between two splitters begins with the bytes that those two share.
-fn skip_in(splitters: [Splitter], bucket: Int) -> Size {
-  if not (0 < bucket < splitters.size) { return 0 }
-  first_difference(splitters[bucket - 1].name, splitters[bucket].name, 0)
+fn skip_in(splitters: [Entry], bucket: Int) -> Size {
+  if bucket < splitters.size { shared_length(splitters[bucket].key) } else { 0 }
 }
 
 fn merge_bucket<T: Any>(

@@ -19,11 +19,9 @@ test "a last block that's full, short or a single name agrees with the plain sor
 // These can repeat, which leaves buckets empty, or be missing, which makes one bucket of it all.
 test "any splitters give the same result" (seed: u64, size: BlockSize, picks: List<u8>) {
   names = relatives(seed, 60)
-  splitters = picks
-    .map(pick => Int(pick) % names.size)
-    .sorted_by(index => (names[index][..], index))
-    .map(index => Splitter { name: names[index], index })
-
+  indexes =
+    picks.map(pick => Size(Int(pick) % names.size)).sorted_by(index => (names[index][..], index))
+  splitters = run_of(names, bytes_of, indexes)
   blocks = sort_blocks(names, bytes_of, size, splitters)
   expect pairs(merge_buckets(names, bytes_of, splitters, blocks)) == plain.sort(names)
 }

@@ -4,29 +4,48 @@ fn entry(name: Str, shared: Size, index: Size) -> Entry {
   Entry { key: key_at(name, shared), index }
 }
 
+fn no_text(_index: Size) -> [u8] { panic("the keys should have been enough") }
+
 test "keys that differ settle a merge with no text at all" {
   entries = [entry("bromo", 0, 0), entry("methyl", 0, 1), entry("ethyl", 0, 2)]
-  expect merge_all([], entries.list(), [0, 2, 3]) == [entries[0], entries[2], entries[1]]
+  expect merge_all(no_text, entries.list(), [0, 2, 3]) == [entries[0], entries[2], entries[1]]
 }
 
 test "the name that shares more with the last one written goes first, with no text at all" {
   left = [entry("meth", 0, 0), entry("methyl", 4, 1)]
   right = [entry("mono", 1, 2)]
   var out = [left[0]; 2]
-  merge([], right, left[1..], edit out)
+  merge(no_text, right, left[1..], edit out)
   expect out == [left[1], right[0]]
 }
 
 test "two copies of the last name written keep their order, with no text at all" {
   (left, right) = (entry("ethyl", 5, 0), entry("ethyl", 5, 1))
   var out = [right; 2]
-  merge([], [left], [right], edit out)
+  merge(no_text, [left], [right], edit out)
+  expect out == [left, right]
+  merge(no_text, [right], [left], edit out)
   expect out == [left, right]
 }
 
 test "a tie resumes just past the shared bytes and the cached one" {
   (left, right) = (entry("methyl", 2, 0), entry("methoxy", 2, 1))
   var out = [left; 2]
-  merge(["AAAhyl".bytes, "ZZZhoxy".bytes], [left], [right], edit out)
+  names = ["AAAhyl", "ZZZhoxy"]
+  merge(index => names[index].bytes, [left], [right], edit out)
   expect out == [right, entry("methyl", 4, 0)]
+}
+
+test "a mark's rank counts the names before it, and equal ones with a smaller index" {
+  names = ["ethyl", "methyl", "methyl", "methyl", "bromo", "methoxy", "propyl", "methyl"]
+  run = [entry("ethyl", 0, 0), entry("methyl", 0, 1), entry("methyl", 6, 3)]
+  marks = [
+    entry("bromo", 0, 4),
+    entry("methoxy", 0, 5),
+    entry("methyl", 4, 2),
+    entry("methyl", 6, 7),
+    entry("propyl", 0, 6),
+  ]
+
+  expect ranks(index => names[index].bytes, run, marks) == [0, 1, 2, 3, 3]
 }
