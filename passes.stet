@@ -22,6 +22,9 @@ const usual_block_size = 15 * 1024
 // A pass is shared among the cores in at most this many batches, which each reuse one Cache.
 const batch_count = 128
 
+// A long piece has at least this fraction of its bucket.
+const most_long_pieces = 32
+
 // With this many samples for each, few buckets come out over twice the size of a block.
 const samples_per_bucket = 16
 
@@ -208,16 +211,34 @@ fn merge_bucket<T: Any>(
   edit cache: Cache,
   edit out: [Place],
 ) {
-  // The bucket's names are scattered over the input, so the merge gets its own short list of them,
-  // and `indexes` leads back. Taking the blocks in order is what keeps the sort stable.
-  var indexes = List<Size>()
+  var long_pieces = List<List<Entry>>(), indexes = List<Size>()
   indexes.reserve(out.size)
   for block in 0..blocks.count {
-    for entry in blocks.piece(block, bucket) { indexes.push(entry.index) }
+    piece = blocks.piece(block, bucket)
+    if is_long(piece.size, out.size, blocks.count) {
+      // The name before the piece went to another bucket, so the piece has to begin a new run.
+      var run = piece.list()
+      run[0].key = key_at(name_of(items[run[0].index]), 0)
+      long_pieces.push(run)
+    } else {
+      for entry in piece { indexes.push(entry.index) }
+    }
   }
 
-  names = indexes.map(index => name_of(items[index]))
-  for at, entry in groups.sort(names, skip, edit cache) {
-    out[at] = Place { index: indexes[entry.index], shared: shared_length(entry.key) }
+  // The short pieces' names are scattered over the input, so they get their own list, and `indexes`
+  // leads back. Taking the blocks in order is what keeps the sort stable.
+  var rest = groups.sort(indexes.map(index => name_of(items[index])), skip, edit cache)
+  for edit entry in rest { entry.index = indexes[entry.index] }
+
+  var parts = long_pieces
+  if not rest.is_empty() { parts.push(rest) }
+  for at, entry in runs.merge_uneven(index => name_of(items[index]), parts) {
+    out[at] = Place { index: entry.index, shared: shared_length(entry.key) }
   }
+}
+
+// Input that has some order in it gives a bucket a few pieces that are far longer than a shuffle
+// would. Those seldom tie, so they're merged by their keys, without fetching all their text again.
+fn is_long(piece_size: Size, bucket_size: Size, block_count: Size) -> Bool {
+  piece_size > 0 and piece_size * min(most_long_pieces, block_count / 4) >= bucket_size
 }

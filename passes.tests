@@ -52,3 +52,23 @@ test "the table of cuts stays small, however long the list is" {
   blocks = count.ceil_div(block_size_for(count))
   expect blocks * (blocks + 1) <= count / 3
 }
+
+test "a sorted list with new names at its end agrees with the plain sort" (
+  seed: u64,
+  count: u8,
+  new: u8,
+  size: BlockSize,
+) {
+  var names = relatives(seed, Int(count) + new % 16)
+  names[..count].sort()
+  expect pairs(sort(names, bytes_of, size)) == plain.sort(names)
+}
+
+test is_long {
+  // A piece's size, its bucket's, and the number of blocks.
+  25, 15_000, 600     => false
+  15_000, 15_000, 600 => true
+  500, 15_000, 600    => true
+  2000, 15_000, 8     => false
+  0, 0, 600           => false
+}

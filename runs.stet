@@ -26,6 +26,22 @@ pub fn merge_all(
   merged
 }
 
+// Merges a few runs of any sizes but zero. The two shortest go first each time, so that a long run
+// is copied as seldom as it can be.
+pub simd fn merge_uneven(
+  name_at: pure fn(Size) -> [u8],
+  take runs: List<List<Entry>>,
+) -> List<Entry> {
+  loop {
+    runs.sort_by(run => -run.size)
+    left = runs.pop() else return []
+    right = runs.pop() else return left
+    var merged = List.filled(left.size + right.size, Entry { key: 0, index: 0 })
+    merge(name_at, left, right, edit merged)
+    runs.push(merged)
+  }
+}
+
 // Both lists start with the same runs, and `merged` ends with the result. They swap roles at each
 // level, so nothing is copied back. `simd` is for the newer bit instructions that it allows.
 simd fn merge_halves(

@@ -49,3 +49,16 @@ test "a mark's rank counts the names before it, and equal ones with a smaller in
 
   expect ranks(index => names[index].bytes, run, marks) == [0, 1, 2, 3, 3]
 }
+
+test "runs of uneven sizes are merged stably, whichever is the shortest" {
+  names = ["ethyl", "methyl", "methyl", "ethyl", "methoxy", "methyl"]
+  long = [entry("ethyl", 0, 0), entry("methyl", 0, 1), entry("methyl", 6, 2)].list()
+  others: List<List<Entry>> = [
+    [entry("ethyl", 0, 3), entry("methoxy", 0, 4)],
+    [entry("methyl", 0, 5)],
+  ]
+  merged = merge_uneven(index => names[index].bytes, others + [long])
+  expect merged.map(entry => (Int(entry.index), Int(shared_length(entry.key))))
+    == [(0, 0), (3, 5), (4, 0), (1, 4), (2, 6), (5, 6)]
+  expect merge_uneven(no_text, []).is_empty()
+}
