@@ -1,5 +1,7 @@
 // Sorts a group of names on one thread, in vector lanes if there are enough to fill them.
 
+import masks
+import cpu/simd512
 import ./cache { Cache, max_names }
 import ./keys { key_at, key_of, shared_length }
 import ./lanes
@@ -9,25 +11,75 @@ import ./slots { Slot }
 // Fewer names than this are sorted sooner by one merge at a time.
 const least_for_lanes = 600
 
-// Returns a single run of the names, which all begin with the same `skip` bytes. The cache is only
-// scratch space.
-pub fn sort(names: [[u8]], skip: Size, edit cache: Cache) -> List<Entry> {
+// Names are compared this many bytes at a time, and their text is prefetched this many names ahead.
+const vector_size = 64
+const lookahead = 24
+
+// Returns a single run of the names. The cache is only scratch space.
+pub fn sort(names: [[u8]], edit cache: Cache) -> List<Entry> {
+  run_if_sorted(names) else sort_after(names, skip_for(names), edit cache)
+}
+
+// The same, for names that are known to begin with the same `skip` bytes.
+pub fn sort_after(names: [[u8]], skip: Size, edit cache: Cache) -> List<Entry> {
   if names.size < least_for_lanes { return runs.sort(names) }
   if names.size <= max_names { return sort_in_lanes(names, skip, edit cache) }
   sort_in_parts(names, skip, edit cache, max_names)
 }
 
+// Gives up at the first name that's out of order, so it costs little unless it succeeds.
+simd fn run_if_sorted(names: [[u8]]) -> List<Entry>? {
+  simd512.enable()
+  var run = List<Entry>(), before: [u8] = []
+  run.reserve(names.size)
+  for index, name in names {
+    prefetch(names, index + lookahead)
+    shared = shared_prefix(before, name)
+    key = key_at(name, shared)
+    if key > key_at(before, shared) { return none }
+    run.push(Entry { key, index })
+    before = name
+  }
+
+  run
+}
+
 // Returns how many leading bytes can be skipped in all of the names. Finding that out means reading
 // them all, so it gives up with 0 as soon as there's little to gain.
-pub fn skip_for(names: [[u8]]) -> Size {
+simd fn skip_for(names: [[u8]]) -> Size {
+  simd512.enable()
   first = names.first() else return 0
   var skip = first.size
-  for name in names {
-    if not name.starts_with(first[..skip]) { skip = name.common_prefix(first[..skip]).size }
+  for index, name in names {
+    prefetch(names, index + lookahead)
+    skip = shared_prefix(first[..skip], name)
     if skip < cache.line_size / 2 { return 0 }
   }
 
   skip
+}
+
+inline fn prefetch(names: [[u8]], index: Int) {
+  if names.get(index) is some(name) {
+    name.prefetch(0)
+    name.prefetch(min(vector_size, name.size - 1))
+  }
+}
+
+// This is faster than `common_prefix` where most of both names is expected to match.
+inline fn shared_prefix(a: [u8], b: [u8]) -> Size {
+  tested claim result == a.common_prefix(b).size
+
+  size = min(a.size, b.size)
+  if size < vector_size { return a.common_prefix(b).size }
+
+  var at: Size = 0
+  loop {
+    differences = masks.bitmask_x64(k => a[at + k] != b[at + k])
+    if differences != 0 { return at + masks.first_set_bit(differences) }
+    if at == size - vector_size { return size }
+    at = min(at + vector_size, size - vector_size)
+  }
 }
 
 fn sort_in_parts(names: [[u8]], skip: Size, edit cache: Cache, part_size: Size) -> List<Entry> {

@@ -45,7 +45,7 @@ test "a group that's too large for the cache is sorted in parts" {
 test "groups on both sides of the least for lanes agree with the plain sort" {
   names = after_stem(4, each(least_for_lanes - 1, least_for_lanes), 40)
   var cache = Cache.new()
-  expect pairs(names, sort(borrowed(names), 40, edit cache)) == plain.sort(names)
+  expect pairs(names, sort(borrowed(names), edit cache)) == plain.sort(names)
 }
 
 test "only a stem that's worth it is skipped" {
@@ -53,4 +53,16 @@ test "only a stem that's worth it is skipped" {
   expect skip_for([]) == 0
   expect skip_for([stem + "OH", stem + "ON", stem + "O"].map(name => name.bytes)) == 41
   expect skip_for([stem + "OH", stem + "ON", "CCO"].map(name => name.bytes)) == 0
+}
+
+test "names that are in order are a run as they stand" (seed: u64, count: u8) {
+  names = relatives(seed, count).sorted()
+  run = run_if_sorted(borrowed(names)) else panic("the names were sorted")
+  expect pairs(names, run) == plain.sort(names)
+}
+
+test "one name out of order is noticed, even if it's only a prefix of the one before" {
+  stem = "C".repeat(each(0, 63, 64, 130))
+  names = [stem + "Br", stem + "Cl", stem + "Cl", stem + each("C", "Ck", "B", "")]
+  expect run_if_sorted(names.map(name => name.bytes)) is none
 }

@@ -50,7 +50,7 @@ pub fn sort<T: Any>(items: [T], name_of: pure fn(T) -> [u8], block_size: Size) -
 
 fn sort_group(names: [[u8]]) -> List<Entry> {
   var cache = Cache.new()
-  groups.sort(names, groups.skip_for(names), edit cache)
+  groups.sort(names, edit cache)
 }
 
 // Returns the splitters, as a run. They only decide how evenly the work is shared, and any others
@@ -139,7 +139,7 @@ fn sort_block<T: Any>(
   require run.size > 0, cuts.size == splitters.size + 2
 
   names = items[start..start + run.size].map(item => name_of(item))
-  for at, entry in groups.sort(names, groups.skip_for(names), edit cache) {
+  for at, entry in groups.sort(names, edit cache) {
     run[at] = Entry { ..entry, index: start + entry.index }
   }
 
@@ -227,7 +227,7 @@ fn merge_bucket<T: Any>(
 
   // The short pieces' names are scattered over the input, so they get their own list, and `indexes`
   // leads back. Taking the blocks in order is what keeps the sort stable.
-  var rest = groups.sort(indexes.map(index => name_of(items[index])), skip, edit cache)
+  var rest = groups.sort_after(indexes.map(index => name_of(items[index])), skip, edit cache)
   for edit entry in rest { entry.index = indexes[entry.index] }
 
   var parts = long_pieces
