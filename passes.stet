@@ -9,6 +9,7 @@
 
 import parallel
 import random
+import ./blocks { BlockSize, Blocks }
 import ./cache { Cache }
 import ./groups
 import ./keys { first_difference, key_at, shared_length }
@@ -20,7 +21,7 @@ import ./runs { Entry }
 const usual_block_size = 15 * 1024
 
 // A pass is shared among the cores in at most this many batches, which each reuse one Cache.
-const batch_count = 128
+pub const batch_count = 128
 
 // A long piece has at least this fraction of its bucket.
 const most_long_pieces = 32
@@ -28,16 +29,11 @@ const most_long_pieces = 32
 // With this many samples for each, few buckets come out over twice the size of a block.
 const samples_per_bucket = 16
 
-// Each block has `size` entries, apart from the last, and a row of `cuts` with its pieces' bounds.
-type Blocks { size: Size, count: Size, bucket_count: Size, entries: List<Entry>, cuts: List<Int> }
+// The table of cuts has four bytes for each pair of a block and a bucket. Blocks grow for very long
+// lists, to keep that to about a byte for each name.
+pub fn block_size_for(count: Size) -> BlockSize { max(usual_block_size, 2 * count.isqrt()) }
 
-// The table of cuts has a word for each pair of a block and a bucket. Blocks grow for very long
-// lists, to keep that to about a quarter of a word for each name.
-pub fn block_size_for(count: Size) -> Size { max(usual_block_size, 2 * count.isqrt()) }
-
-pub fn sort<T: Any>(items: [T], name_of: pure fn(T) -> [u8], block_size: Size) -> List<Place> {
-  require block_size > 0
-
+pub fn sort<T: Any>(items: [T], name_of: pure fn(T) -> [u8], block_size: BlockSize) -> List<Place> {
   if items.size <= block_size {
     return sort_group(items.map(item => name_of(item))).map(entry => {
       Place { index: entry.index, shared: shared_length(entry.key) }
@@ -45,7 +41,7 @@ pub fn sort<T: Any>(items: [T], name_of: pure fn(T) -> [u8], block_size: Size) -
   }
 
   splitters = choose_splitters(items, name_of, items.size.ceil_div(block_size))
-  merge_buckets(items, name_of, splitters, sort_blocks(items, name_of, block_size, splitters))
+  merge_buckets(items, name_of, splitters, blocks.sort(items, name_of, block_size, splitters))
 }
 
 fn sort_group(names: [[u8]]) -> List<Entry> {
@@ -92,97 +88,26 @@ fn share(total: Size, taken: Size, parts: Size) -> Size {
   Size(i128(total) * taken / parts)
 }
 
-fn sort_blocks<T: Any>(
-  items: [T],
-  name_of: pure fn(T) -> [u8],
-  size: Size,
-  splitters: [Entry],
-) -> Blocks {
-  require size > 0
-
-  (count, bucket_count) = (items.size.ceil_div(size), splitters.size + 1)
-  var entries = List.filled(items.size, Entry { key: 0, index: 0 })
-  var cuts = List.filled(count * (bucket_count + 1), 0)
-  batch_size = count.ceil_div(batch_count)
-  parallel.each_index(count.ceil_div(batch_size), batch => {
-    edit batch_entries = entries.chunk_up_to(batch, batch_size * size)
-    edit batch_cuts = cuts.chunk_up_to(batch, batch_size * (bucket_count + 1))
-    var cache = Cache.new()
-    for k in 0..batch_entries.size.ceil_div(size) {
-      edit run = batch_entries.chunk_up_to(k, size)
-      edit row = batch_cuts.chunk(k, bucket_count + 1)
-      sort_block(
-        items,
-        name_of,
-        (batch * batch_size + k) * size,
-        splitters,
-        edit cache,
-        edit run,
-        edit row,
-      )
-    }
-  })
-
-  Blocks { size, count, bucket_count, entries, cuts }
-}
-
-// Sorts the names that begin at `start` in the input, and cuts them while their text is in cache.
-fn sort_block<T: Any>(
-  items: [T],
-  name_of: pure fn(T) -> [u8],
-  start: Size,
-  splitters: [Entry],
-  edit cache: Cache,
-  edit run: [Entry],
-  edit cuts: [Int],
-) {
-  require run.size > 0, cuts.size == splitters.size + 2
-
-  names = items[start..start + run.size].map(item => name_of(item))
-  for at, entry in groups.sort(names, edit cache) {
-    run[at] = Entry { ..entry, index: start + entry.index }
-  }
-
-  cuts[0] = 0
-  for k, rank in runs.ranks(index => name_of(items[index]), run, splitters) { cuts[k + 1] = rank }
-  cuts[splitters.size + 1] = run.size
-}
-
-fn Blocks.piece(self, block: Int, bucket: Int) -> [Entry] {
-  cut = block * (@bucket_count + 1) + bucket
-  @entries[block * @size..][@cuts[cut]..@cuts[cut + 1]]
-}
-
-// Returns where each bucket begins in the result, and where the last one ends.
-fn Blocks.bucket_bounds(self) -> List<Int> {
-  var bounds = List.filled(@bucket_count + 1, 0)
-  for row in @cuts.chunks(bounds.size) {
-    for k, cut in row { bounds[k] += cut }
-  }
-
-  bounds
-}
-
 fn merge_buckets<T: Any>(
   items: [T],
   name_of: pure fn(T) -> [u8],
   splitters: [Entry],
-  blocks: Blocks,
+  sorted: Blocks,
 ) -> List<Place> {
-  bounds = blocks.bucket_bounds()
+  bounds = sorted.bucket_bounds()
   var places = List.filled(items.size, Place { index: 0, shared: 0 })
 
-  batch_size = blocks.bucket_count.ceil_div(batch_count)
+  batch_size = sorted.bucket_count.ceil_div(batch_count)
   batch_bounds =
-    List.filled_by(batch_count + 1, batch => bounds[min(batch * batch_size, blocks.bucket_count)])
+    List.filled_by(batch_count + 1, batch => bounds[min(batch * batch_size, sorted.bucket_count)])
 
   // allow(slow-guard): the bounds are checked once for the whole sort.
   parallel.parts(edit places, batch_bounds, (batch, edit batch_places) => {
     var cache = Cache.new()
-    for bucket in batch * batch_size..min((batch + 1) * batch_size, blocks.bucket_count) {
+    for bucket in batch * batch_size..min((batch + 1) * batch_size, sorted.bucket_count) {
       edit out =
         batch_places[bounds[bucket] - batch_bounds[batch]..bounds[bucket + 1] - batch_bounds[batch]]
-      merge_bucket(items, name_of, blocks, bucket, skip_in(splitters, bucket), edit cache, edit out)
+      merge_bucket(items, name_of, sorted, bucket, skip_in(splitters, bucket), edit cache, edit out)
     }
   })
 
@@ -205,7 +130,7 @@ fn skip_in(splitters: [Entry], bucket: Int) -> Size {
 fn merge_bucket<T: Any>(
   items: [T],
   name_of: pure fn(T) -> [u8],
-  blocks: Blocks,
+  sorted: Blocks,
   bucket: Int,
   skip: Size,
   edit cache: Cache,
@@ -213,15 +138,12 @@ fn merge_bucket<T: Any>(
 ) {
   var long_pieces = List<List<Entry>>(), indexes = List<Size>()
   indexes.reserve(out.size)
-  for block in 0..blocks.count {
-    piece = blocks.piece(block, bucket)
-    if is_long(piece.size, out.size, blocks.count) {
-      // The name before the piece went to another bucket, so the piece has to begin a new run.
-      var run = piece.list()
-      run[0].key = key_at(name_of(items[run[0].index]), 0)
-      long_pieces.push(run)
+  for block in 0..sorted.count {
+    piece = sorted.piece(block, bucket)
+    if is_long(piece.size(), out.size, sorted.count) {
+      long_pieces.push(piece.run(index => name_of(items[index])))
     } else {
-      for entry in piece { indexes.push(entry.index) }
+      for at in 0..piece.size() { indexes.push(piece.index(at)) }
     }
   }
 

@@ -2,11 +2,11 @@ import ./helpers { pairs, relatives }
 import ./plain
 
 // Small blocks give a short list the many pieces and buckets of a long one.
-type BlockSize = Int where 1 <= it <= 40
+type SmallSize = Int where 1 <= it <= 40
 
 fn bytes_of(name: List<u8>) -> [u8] { name[..] }
 
-test "blocks of any size agree with the plain sort" (seed: u64, count: u8, size: BlockSize) {
+test "blocks of any size agree with the plain sort" (seed: u64, count: u8, size: SmallSize) {
   names = relatives(seed, count)
   expect pairs(sort(names, bytes_of, size)) == plain.sort(names)
 }
@@ -17,13 +17,13 @@ test "a last block that's full, short or a single name agrees with the plain sor
 }
 
 // These can repeat, which leaves buckets empty, or be missing, which makes one bucket of it all.
-test "any splitters give the same result" (seed: u64, size: BlockSize, picks: List<u8>) {
+test "any splitters give the same result" (seed: u64, size: SmallSize, picks: List<u8>) {
   names = relatives(seed, 60)
   indexes =
     picks.map(pick => Size(Int(pick) % names.size)).sorted_by(index => (names[index][..], index))
   splitters = run_of(names, bytes_of, indexes)
-  blocks = sort_blocks(names, bytes_of, size, splitters)
-  expect pairs(merge_buckets(names, bytes_of, splitters, blocks)) == plain.sort(names)
+  sorted = blocks.sort(names, bytes_of, size, splitters)
+  expect pairs(merge_buckets(names, bytes_of, splitters, sorted)) == plain.sort(names)
 }
 
 type Pattern = rising | falling | all_equal | two_names | cycle
@@ -42,22 +42,22 @@ test "the buckets are about even, whatever pattern the input has" {
     number.zero_pad(4).into_bytes()
   })
 
-  blocks = sort_blocks(names, bytes_of, 256, choose_splitters(names, bytes_of, 16))
-  bounds = blocks.bucket_bounds()
+  sorted = blocks.sort(names, bytes_of, 256, choose_splitters(names, bytes_of, 16))
+  bounds = sorted.bucket_bounds()
   for k in 0..16 { expect bounds[k + 1] - bounds[k] <= 2 * 256 }
 }
 
 test "the table of cuts stays small, however long the list is" {
   count = each(20_000, 10_000_000, 70_000_000, 1 << 32, 1 << 48)
-  blocks = count.ceil_div(block_size_for(count))
-  expect blocks * (blocks + 1) <= count / 3
+  rows = count.ceil_div(block_size_for(count))
+  expect rows * (rows + 1) <= count / 3
 }
 
 test "a sorted list with new names at its end agrees with the plain sort" (
   seed: u64,
   count: u8,
   new: u8,
-  size: BlockSize,
+  size: SmallSize,
 ) {
   var names = relatives(seed, Int(count) + new % 16)
   names[..count].sort()

@@ -4,34 +4,36 @@
 import cores
 import prefixsort { Place }
 import unix { Process }
+import ../bench/library { Order }
 import ../bench/samples { Shape }
 
-// The result and the sorted blocks take two words each, and the fifth word is slack.
-const bytes_per_name = 5 * 8
+// The result takes 16 bytes and the sorted blocks 4. The last byte is for the table of cuts.
+const bytes_per_name = 21
 const bytes_per_core = 16 << 20
 
-data Fault { shape: Shape, what: Text }
+data Fault { load: Text, what: Text }
 
 fn main() {
   // A peak never falls, so the largest list has to come first to be measured.
-  check(:compounds, 10_000_000)
-  for shape in Shape.all { check(shape, 500_000) }
+  check("compounds", samples.lines(:compounds, 10_000_000))
+  for shape in Shape.all { check(shape.name, samples.lines(shape, 500_000)) }
+  for order in Order.all { check(order.name, library.lines(order, 1_000_000)) }
 }
 
-fn check(shape: Shape, count: Size) {
-  text = samples.lines(shape, count)
+fn check(load: Str, text: Str) {
   names = text.lines()
+  count = names.size
 
   (peak_before, start) = (peak_memory(), Clock.monotonic())
   places = prefixsort.sort(names)
   (growth, time) = (peak_memory() - peak_before, Clock.monotonic() - start)
-  Console.print("{count} {shape.name}: {time.ms()} ms, and the peak grew by {growth >> 20} MiB")
+  Console.print("{count} {load}: {time.ms()} ms, and the peak grew by {growth >> 20} MiB")
 
   if growth > count * bytes_per_name + cores.count() * bytes_per_core {
-    fail Fault { shape, what: "the sort took too much memory" }
+    fail Fault { load, what: "the sort took too much memory" }
   }
 
-  if find_fault(names, places) is some(what) { fail Fault { shape, what } }
+  if find_fault(names, places) is some(what) { fail Fault { load, what } }
 }
 
 fn peak_memory() -> Int {
