@@ -91,6 +91,12 @@ pub inline fn Blocks.piece(self, block: Int, bucket: Int) -> Piece {
   Piece { start, packing: @packing, entries }
 }
 
+pub inline fn Piece.prefetch(self) {
+  @entries.prefetch(0)
+  @entries.prefetch(@entries.size / 2)
+  @entries.prefetch(@entries.size - 1)
+}
+
 pub inline fn Piece.size(self) -> Size { @entries.size }
 
 // Returns the position in the input of the piece's name at `at`.

@@ -11,6 +11,7 @@
 import cpu/simd512
 
 pub const line_size = 64
+const half_line = line_size / 2
 
 // These two limits come from the fields of a slot (slots.stet).
 pub const reach = 254
@@ -53,24 +54,27 @@ pub simd fn Cache.load(edit self, names: [[u8]], skip: Size) {
 }
 
 inline fn prefetch(name: [u8], skip: Size) {
-  last = min(name.size - 1, skip + reach)
-  name.prefetch(last)
-  name.prefetch(min(skip + line_size, last))
-  name.prefetch(skip)
+  end = min(name.size, skip + reach)
+  name.prefetch(end - 1)
+  name.prefetch(min(skip + line_size, end - 1))
+  name.prefetch(min(skip, end - half_line))
 }
 
 inline fn store(name: [u8], skip: Size, edit bytes: [u8], first_line: Size, plane_size: Size) {
   var from = skip, line = first_line
   while name.size - from >= line_size {
-    copy_line(name[from..][..line_size], edit bytes[line..][..line_size])
+    copy_bytes<line_size>(name, from, edit bytes, line)
     from += line_size
     line += plane_size
   }
 
-  // Copying a whole line that ends where the name does takes no branch on the length that's left.
+  // Two overlapping halves cover what's left, with no branch on its length. If that's under half a
+  // line, they begin before it.
   end = line + name.size - from
-  if name.size >= line_size {
-    copy_line(name[name.size - line_size..], edit bytes[end - line_size..end])
+  if name.size >= half_line {
+    first = min(from, name.size - half_line)
+    copy_bytes<half_line>(name, first, edit bytes, line - (from - first))
+    copy_bytes<half_line>(name, name.size - half_line, edit bytes, end - half_line)
   } else {
     bytes[line..end].copy_from(name[from..])
   }
@@ -78,8 +82,8 @@ inline fn store(name: [u8], skip: Size, edit bytes: [u8], first_line: Size, plan
   bytes[end] = 0
 }
 
-inline fn copy_line(from: [u8], edit to: [u8]) {
-  require from.size == line_size, to.size == line_size
-
-  for k in 0..line_size { to[k] = from[k] }
+inline fn copy_bytes<n>(name: [u8], from: Int, edit bytes: [u8], to: Int) {
+  source = name[from..from + n]
+  edit target = bytes[to..to + n]
+  for k in 0..n { target[k] = source[k] }
 }

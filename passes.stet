@@ -26,6 +26,10 @@ pub const batch_count = 128
 // A long piece has at least this fraction of its bucket.
 const most_long_pieces = 32
 
+// How far ahead a bucket's pieces and items are prefetched.
+const pieces_ahead = 8
+const items_ahead = 32
+
 // With this many samples for each, few buckets come out over twice the size of a block.
 const samples_per_bucket = 16
 
@@ -139,6 +143,7 @@ fn merge_bucket<T: Any>(
   var long_pieces = List<List<Entry>>(), indexes = List<Size>()
   indexes.reserve(out.size)
   for block in 0..sorted.count {
+    if block + pieces_ahead < sorted.count { sorted.piece(block + pieces_ahead, bucket).prefetch() }
     piece = sorted.piece(block, bucket)
     if is_long(piece.size(), out.size, sorted.count) {
       long_pieces.push(piece.run(index => name_of(items[index])))
@@ -149,7 +154,7 @@ fn merge_bucket<T: Any>(
 
   // The short pieces' names are scattered over the input, so they get their own list, and `indexes`
   // leads back. Taking the blocks in order is what keeps the sort stable.
-  var rest = groups.sort_after(indexes.map(index => name_of(items[index])), skip, edit cache)
+  var rest = groups.sort_after(names_at(items, name_of, indexes), skip, edit cache)
   for edit entry in rest { entry.index = indexes[entry.index] }
 
   var parts = long_pieces
@@ -157,6 +162,13 @@ fn merge_bucket<T: Any>(
   for at, entry in runs.merge_uneven(index => name_of(items[index]), parts) {
     out[at] = Place { index: entry.index, shared: shared_length(entry.key) }
   }
+}
+
+fn names_at<T: Any>(items: [T], name_of: pure fn(T) -> [u8], indexes: [Size]) -> List<[u8]> {
+  List.filled_by(indexes.size, at => {
+    if indexes.get(at + items_ahead) is some(index) { items.prefetch(index) }
+    name_of(items[indexes[at]])
+  })
 }
 
 // Input that has some order in it gives a bucket a few pieces that are far longer than a shuffle

@@ -24,10 +24,17 @@ pub const run_start: Slot = 0xff00_0000
 const index_mask: Slot = 0xffff
 const byte_mask: Slot = 0xff_0000
 
-pub inline fn new(shared: u32, byte: u32, index: u32) -> Slot {
-  require shared <= reach, byte <= 0xff, index <= index_mask
+// The top field: how far the shared length is short of `reach`.
+type Unshared = u32 where it <= reach
 
-  ((reach - shared) << 24) | (byte << 16) | index
+pub inline fn new(shared: u32, byte: u8, index: u32) -> Slot {
+  require shared <= reach, index <= index_mask
+
+  of_fields(reach - shared, byte, index)
+}
+
+inline fn of_fields(unshared: Unshared, byte: u8, index: u32) -> Slot {
+  (unshared << 24) | (u32(byte) << 16) | index
 }
 
 pub inline fn shared_of(slot: Slot) -> Int { reach - Int(opened(slot) >> 24) }
@@ -72,32 +79,31 @@ pub inline fn break_ties(cache: Cache, edit a: Row, edit b: Row) {
     var ties = lanes_where(k => gaps[k] <= index_mask)
     if ties == 0 { return }
 
-    var shared = [u32(0); lane_count]
+    var unshared = [Unshared(0); lane_count]
     var a_lines = [u32(0); lane_count]
     var b_lines = [u32(0); lane_count]
     for k in 0..lane_count {
       // The top byte, inverted, is the shared length plus one.
       plane = ~a[k] >> 30
-      shared[k] = plane * line_size
+      unshared[k] = reach - plane * line_size
       a_lines[k] = cache.line(plane, index_of(a[k]))
       b_lines[k] = cache.line(plane, index_of(b[k]))
     }
 
-    var a_bytes = [u32(0); lane_count], b_bytes = [u32(0); lane_count], furthest = 0
+    var a_bytes = [u8(0); lane_count], b_bytes = [u8(0); lane_count], furthest = 0
     while ties != 0 {
       k = masks.first_set_bit(ties)
       ties = masks.clear_first_set_bit(ties)
       (a_at, b_at) = (Int(a_lines[k]), Int(b_lines[k]))
       (a_line, b_line) = (bytes[a_at..a_at + line_size], bytes[b_at..b_at + line_size])
       at = first_stop(a_line, b_line)
-      (shared[k], a_bytes[k], b_bytes[k]) = (shared[k] | u32(at), a_line[at], b_line[at])
+      (unshared[k], a_bytes[k], b_bytes[k]) = (unshared[k] - u32(at), a_line[at], b_line[at])
       furthest = max(furthest, at)
     }
 
     for k in 0..lane_count {
-      length = if gaps[k] <= index_mask { shared[k] } else { 0 }
-      (a_slot, b_slot) =
-        (new(length, a_bytes[k], index_of(a[k])), new(length, b_bytes[k], index_of(b[k])))
+      a_slot = of_fields(unshared[k], a_bytes[k], index_of(a[k]))
+      b_slot = of_fields(unshared[k], b_bytes[k], index_of(b[k]))
       a[k] = if gaps[k] <= index_mask { a_slot } else { a[k] }
       b[k] = if gaps[k] <= index_mask { b_slot } else { b[k] }
     }

@@ -8,11 +8,11 @@ fn cache_of(names: [Text]) -> Cache {
 
 test "a slot gives back its parts, with or without the mark of a run's start" {
   (shared, byte, index) = (each(0, 1, reach), each(0, 255), each(0, 65_535))
-  slot = new(u32(shared), u32(byte), u32(index))
+  slot = new(u32(shared), u8(byte), u32(index))
   expect (shared_of(slot), Int(byte_of(slot)), Int(index_of(slot))) == (shared, byte, index)
   expect slot < run_start
   expect opened(slot) == slot
-  expect opened(slot | run_start) == new(0, u32(byte), u32(index))
+  expect opened(slot | run_start) == new(0, u8(byte), u32(index))
 }
 
 test "names are compared wherever in their lines they differ or end" {
