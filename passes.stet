@@ -18,7 +18,11 @@ import ./runs { Entry }
 
 // The lanes are full at a multiple of 1,024. An odd multiple keeps their parts of a list from
 // competing for the same places in the processor's cache.
-const usual_block_size = 15 * 1024
+const usual_block_size = 7 * 1024
+
+// A bucket can have more names than a block, since it caches less of each. Sizes from half to twice
+// these took up to a tenth longer, on names of a hundred bytes.
+const blocks_per_bucket = 3
 
 // A pass is shared among the cores in at most this many batches, which each reuse one Cache.
 pub const batch_count = 128
@@ -30,21 +34,22 @@ const most_long_pieces = 32
 const pieces_ahead = 8
 const items_ahead = 32
 
-// With this many samples for each, few buckets come out over twice the size of a block.
+// With this many samples for each, few buckets come out over twice their usual size.
 const samples_per_bucket = 16
 
 // The table of cuts has four bytes for each pair of a block and a bucket. Blocks grow for very long
-// lists, to keep that to about a byte for each name.
+// lists, to keep that to a third of a byte for each name.
 pub fn block_size_for(count: Size) -> BlockSize { max(usual_block_size, 2 * count.isqrt()) }
 
 pub fn sort<T: Any>(items: [T], name_of: pure fn(T) -> [u8], block_size: BlockSize) -> List<Place> {
-  if items.size <= block_size {
+  bucket_size = blocks_per_bucket * block_size
+  if items.size <= bucket_size {
     return sort_group(items.map(item => name_of(item))).map(entry => {
       Place { index: entry.index, shared: shared_length(entry.key) }
     })
   }
 
-  splitters = choose_splitters(items, name_of, items.size.ceil_div(block_size))
+  splitters = choose_splitters(items, name_of, items.size.ceil_div(bucket_size))
   merge_buckets(items, name_of, splitters, blocks.sort(items, name_of, block_size, splitters))
 }
 

@@ -12,7 +12,7 @@ test "blocks of any size agree with the plain sort" (seed: u64, count: u8, size:
 }
 
 test "a last block that's full, short or a single name agrees with the plain sort" {
-  names = relatives(1, each(7, 8, 9, 15, 16, 17, 200))
+  names = relatives(1, each(7, 8, 9, 15, 16, 17, 24, 25, 31, 32, 33, 200))
   expect pairs(sort(names, bytes_of, 8)) == plain.sort(names)
 }
 

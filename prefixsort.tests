@@ -66,8 +66,8 @@ test "closely related names agree with the plain sort" (seed: u64, count: u8) {
 }
 
 // The plain sort would take too long here, so the standard one gives the order.
-test "lists on both sides of the size of a block agree with the standard sort" {
-  names = List.filled_by(each(15_360, 15_361), at => "{at * 7919 % 5000}")
+test "lists on both sides of the size of a bucket agree with the standard sort" {
+  names = List.filled_by(each(21_504, 21_505), at => "{at * 7919 % 5000}")
   order = List.filled_by(names.size, at => at).sorted_by(at => names[at][..])
   places = sort_by(names, name => name.bytes)
   expect places.map(place => Int(place.index)) == order
