@@ -9,7 +9,7 @@ import ./runs { Entry }
 import ./slots { Slot }
 
 // Fewer names than this are sorted sooner by one merge at a time.
-const least_for_lanes = 600
+const least_for_lanes = 400
 
 // Names are compared this many bytes at a time, and their text is prefetched this many names ahead.
 const vector_size = 64
@@ -17,6 +17,7 @@ const lookahead = 24
 
 // Returns a single run of the names. The cache is only scratch space.
 pub fn sort(names: [[u8]], edit cache: Cache) -> List<Entry> {
+  if names.size < least_for_lanes { return runs.sort(names) }
   run_if_sorted(names) else sort_after(names, skip_for(names), edit cache)
 }
 
@@ -107,7 +108,7 @@ fn sort_in_lanes(names: [[u8]], skip: Size, edit cache: Cache) -> List<Entry> {
     start = end + gap - 1
     end = start + 2
     while end < sorted.size and slots.byte_of(sorted[end]) == 0 { end += 1 }
-    finish_lookalikes(names, edit run[start..end])
+    finish_lookalikes(names, edit run[start..end], edit cache)
   }
 
   run[0].key = key_at(names[run[0].index], 0)
@@ -123,14 +124,19 @@ inline fn entry_of(slot: Slot, skip: Size) -> Entry {
 // Takes names whose cached forms are equal. Usually the names are too, but any that go on past the
 // cache's reach, or past a zero byte, still have to be sorted by their text. They all part from
 // the names around them earlier than that, so the first key and the next name's key stay right.
-fn finish_lookalikes(names: [[u8]], edit run: [Entry]) {
+fn finish_lookalikes(names: [[u8]], edit run: [Entry], edit cache: Cache) {
   require run.size >= 2
 
   seen = shared_length(run[1].key)
   if run.all(entry => names[entry.index].size == seen) { return }
 
   (first_key, indexes) = (run[0].key, run.map(entry => entry.index))
-  for at, entry in runs.sort(indexes.map(index => names[index][seen..])) {
+  rests = indexes.map(index => names[index][seen..])
+
+  // The lanes get another turn only if this one set a good part of the names aside.
+  // allow(deep-input): so each level has at most three quarters of the names of the one above.
+  sorted = if 4 * run.size <= 3 * names.size { sort(rests, edit cache) } else { runs.sort(rests) }
+  for at, entry in sorted {
     shared = seen + shared_length(entry.key)
     run[at] = Entry {
       key: key_at(names[indexes[entry.index]], shared),

@@ -1,3 +1,4 @@
+import ./cache { reach }
 import ./helpers { relatives }
 import ./plain
 
@@ -65,4 +66,11 @@ test "one name out of order is noticed, even if it's only a prefix of the one be
   stem = "C".repeat(each(0, 63, 64, 130))
   names = [stem + "Br", stem + "Cl", stem + "Cl", stem + each("C", "Ck", "B", "")]
   expect run_if_sorted(names.map(name => name.bytes)) is none
+}
+
+test "names with several stems that are longer than the reach agree with the plain sort" {
+  tails = relatives(5, 2 * least_for_lanes)
+  names = List.filled_by(tails.size, at => List.filled(reach + 9, u8(1 + at % 2)) + tails[at])
+  var cache = Cache.new()
+  expect pairs(names, sort(borrowed(names), edit cache)) == plain.sort(names)
 }
