@@ -61,7 +61,9 @@ pub fn sort<T: Any>(
         entry.index += start
       }
 
-      // The block is cut now, while its text is still in the processor's cache.
+      // The block is cut now, while its text is still near. Its items were read first, so they're
+      // the likeliest to have left the processor's cache, whose lines hold four Strs each.
+      for at in 0..run.size by 4 { items.prefetch(start + at) }
       edit row = batch_cuts.chunk(k, bucket_count + 1)
       ranks = runs.ranks(index => name_of(items[index]), run, splitters)
       for bucket, rank in ranks { row[bucket + 1] = u32(rank) }
