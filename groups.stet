@@ -18,6 +18,8 @@ const lookahead = 24
 // Returns a single run of the names. The cache is only scratch space.
 pub fn sort(names: [[u8]], edit cache: Cache) -> List<Entry> {
   if names.size < least_for_lanes { return runs.sort(names) }
+
+  // allow(may-not-terminate): finish_lookalikes comes back with at most 3/4 of the names.
   run_if_sorted(names) else sort_after(names, skip_for(names), edit cache)
 }
 
@@ -69,7 +71,7 @@ inline fn prefetch(names: [[u8]], index: Int) {
 
 // This is faster than `common_prefix` where most of both names is expected to match.
 inline fn shared_prefix(a: [u8], b: [u8]) -> Size {
-  tested claim result == a.common_prefix(b).size
+  claim result == a.common_prefix(b).size
 
   size = min(a.size, b.size)
   if size < vector_size { return a.common_prefix(b).size }
@@ -134,7 +136,6 @@ fn finish_lookalikes(names: [[u8]], edit run: [Entry], edit cache: Cache) {
   rests = indexes.map(index => names[index][seen..])
 
   // The lanes get another turn only if this one set a good part of the names aside.
-  // allow(deep-input): so each level has at most three quarters of the names of the one above.
   sorted = if 4 * run.size <= 3 * names.size { sort(rests, edit cache) } else { runs.sort(rests) }
   for at, entry in sorted {
     shared = seen + shared_length(entry.key)

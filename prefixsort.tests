@@ -65,14 +65,23 @@ test "closely related names agree with the plain sort" (seed: u64, count: u8) {
   expect agrees_with_plain(relatives(seed, count))
 }
 
-// The plain sort would take too long here, so the standard one gives the order.
-test "lists on both sides of the size of a bucket agree with the standard sort" {
-  names = List.filled_by(each(21_504, 21_505), at => "{at * 7919 % 5000}")
+// The plain sort would take too long on these, so the standard one gives the order.
+fn expect_standard_order(names: [List<u8>]) {
   order = List.filled_by(names.size, at => at).sorted_by(at => names[at][..])
-  places = sort_by(names, name => name.bytes)
+  places = sort_by(names, name => name[..])
   expect places.map(place => Int(place.index)) == order
   expect places[0].shared == 0
   for at in 1..order.size {
     expect places[at].shared == plain.shared(names[order[at - 1]], names[order[at]])
   }
+}
+
+test "lists on both sides of the size of a bucket agree with the standard sort" {
+  count = each(21_504, 21_505)
+  expect_standard_order(List.filled_by(count, at => "{at * 7919 % 5000}".into_bytes()))
+}
+
+test "enough related names to fill the lanes agree with the standard sort" (seed: u64, stem: u8) {
+  stems = [List.filled(stem, u8('C')), List.filled(2 * Int(stem), u8('C'))]
+  expect_standard_order(relatives(seed, 500).map(name => stems[name.size % 2] + name))
 }
