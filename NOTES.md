@@ -9,7 +9,7 @@ None.
 3. No name is lost or repeated, even if it's empty, a duplicate or a prefix of another.
 4. Each shared length is what I'd count by comparing that name with the one before it.
 5. My text is never moved or changed, and sorting takes only a few words of memory for each name.
-6. A merge doesn't compare bytes again that it knows to match, so ten million long names sort in seconds.
+6. It's a merge sort whose ties resume past the bytes that are known to match (in vector lanes, at the 64-byte line that has the first unknown one), so ten million long names sort in seconds.
 
 ## Other rules
 - The result is the same on any number of cores.

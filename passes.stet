@@ -3,7 +3,7 @@
 // A tie has to read text, and in one large merge nearly every such read would miss the cache. So
 // the merging is done in groups whose text fits there:
 // 1. Each block of neighbours in the input is sorted, and then cut into pieces at the splitters,
-//    which are names that divide the whole order about evenly.
+//    which are names that divide the whole order about evenly (blocks.stet).
 // 2. Each bucket, which is all that lies between two splitters, is merged from one piece of each
 //    block. The buckets, end to end, are the result.
 
@@ -27,7 +27,7 @@ const blocks_per_bucket = 3
 // A pass is shared among the cores in at most this many batches, which each reuse one Cache.
 pub const batch_count = 128
 
-// A long piece has at least this fraction of its bucket.
+// A bucket has at most this many long pieces, so each holds at least that share of it.
 const most_long_pieces = 32
 
 // How far ahead a bucket's pieces and items are prefetched.
