@@ -10,6 +10,15 @@ pub fn sort(names: [List<u8>]) -> List<(Int, Int)> {
     order.insert(at, index)
   }
 
+  with_shared(names, order)
+}
+
+// The same, by the standard sort, for lists that would take the insertion sort too long.
+pub fn standard_sort(names: [List<u8>]) -> List<(Int, Int)> {
+  with_shared(names, List.filled_by(names.size, at => at).sorted_by(at => names[at][..]))
+}
+
+fn with_shared(names: [List<u8>], order: [Int]) -> List<(Int, Int)> {
   List.filled_by(order.size, at => {
     (order[at], if at == 0 { 0 } else { shared(names[order[at - 1]], names[order[at]]) })
   })

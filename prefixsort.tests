@@ -67,13 +67,7 @@ test "closely related names agree with the plain sort" (seed: u64, count: u8) {
 
 // The plain sort would take too long on these, so the standard one gives the order.
 fn expect_standard_order(names: [List<u8>]) {
-  order = List.filled_by(names.size, at => at).sorted_by(at => names[at][..])
-  places = sort_by(names, name => name[..])
-  expect places.map(place => Int(place.index)) == order
-  expect places[0].shared == 0
-  for at in 1..order.size {
-    expect places[at].shared == plain.shared(names[order[at - 1]], names[order[at]])
-  }
+  expect pairs(sort_by(names, name => name[..])) == plain.standard_sort(names)
 }
 
 test "lists on both sides of the size of a bucket agree with the standard sort" {
