@@ -44,7 +44,7 @@ demo/main.stet is a program to start from. To run it: `stet build demo/main.stet
 
 Names that have a zero byte before they differ, or that keep parting from each other over many hundreds of bytes, are mostly merged without vectors, and take about three times as long.
 
-A long list takes about 20 bytes for each name, 16 of which are the result, and several megabytes for each core. For the ten million names that's 216 MiB on four cores. The buckets below are chosen from a sample with a fixed seed. Input that was built to defeat that sample is still sorted correctly, but mostly on one core, and with up to about twelve words for each name.
+A long list takes about 20 bytes for each name, 16 of which are the result, and several megabytes for each core. For the ten million names that's 216 MiB on four cores. The buckets below are chosen from a sample with a fixed seed. If input defeats that sample, they're chosen again from the sorted blocks, in a way that no input can defeat. That takes about twice as long, and no more memory.
 
 ## How it works
 | File | Its job |

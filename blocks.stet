@@ -84,6 +84,27 @@ pub fn Blocks.bucket_bounds(self) -> List<Int> {
   bounds
 }
 
+pub fn Blocks.largest_bucket(self) -> Int {
+  bounds = @bucket_bounds()
+  var largest = 0
+  for k in 0..@bucket_count { largest = max(largest, bounds[k + 1] - bounds[k]) }
+  largest
+}
+
+// Returns the positions in the input of one name in every `stride` of the sorted blocks, in rising
+// order.
+pub fn Blocks.sample(self, stride: Size) -> List<Size> {
+  require stride > 0
+
+  var picks = List<Size>()
+  for at in 0..@entries.size by stride {
+    picks.push(at - at % @size + @packing.index(@entries[at]))
+  }
+
+  picks.sort()
+  picks
+}
+
 // What one block has for one bucket. `start` is the block's position in the input.
 pub type Piece { start: Size, packing: Packing, entries: [u32] }
 

@@ -37,6 +37,15 @@ const items_ahead = 32
 // With this many samples for each, few buckets come out over twice their usual size.
 const samples_per_bucket = 16
 
+// A bucket is merged on one core, with over ten words for each of its names. So if one comes out at
+// more than this many times the usual size, the splitters are chosen again.
+const most_crowding = 3
+
+// They then come from one name in this many of the sorted blocks. Each piece has fewer than this
+// many names that its samples don't stand for. `block_size_for` allows few enough blocks for those
+// to fit in the room that `most_crowding` leaves, whatever the input is.
+const sample_stride = 16
+
 // The table of cuts has four bytes for each pair of a block and a bucket. Blocks grow for very long
 // lists, to keep that to a third of a byte for each name.
 pub fn block_size_for(count: Size) -> BlockSize { max(usual_block_size, 2 * count.isqrt()) }
@@ -49,8 +58,31 @@ pub fn sort<T: Any>(items: [T], name_of: pure fn(T) -> [u8], block_size: BlockSi
     })
   }
 
-  splitters = choose_splitters(items, name_of, items.size.ceil_div(bucket_size))
-  merge_buckets(items, name_of, splitters, blocks.sort(items, name_of, block_size, splitters))
+  (splitters, sorted) = sort_blocks(items, name_of, block_size)
+  merge_buckets(items, name_of, splitters, sorted)
+}
+
+// Returns the splitters, and the sorted blocks that they cut.
+fn sort_blocks<T: Any>(
+  items: [T],
+  name_of: pure fn(T) -> [u8],
+  block_size: BlockSize,
+) -> (List<Entry>, Blocks) {
+  require items.size > 0
+
+  bucket_count = count_buckets(items.size, block_size)
+  splitters = choose_splitters(items, name_of, first_sample(items.size, block_size), bucket_count)
+  sorted = blocks.sort(items, name_of, block_size, splitters)
+  if sorted.largest_bucket() <= most_crowding * blocks_per_bucket * block_size {
+    return (splitters, sorted)
+  }
+
+  better = choose_splitters(items, name_of, sorted.sample(sample_stride), bucket_count)
+  (better, blocks.sort(items, name_of, block_size, better))
+}
+
+fn count_buckets(count: Size, block_size: BlockSize) -> Size {
+  count.ceil_div(blocks_per_bucket * block_size)
 }
 
 fn sort_group(names: [[u8]]) -> List<Entry> {
@@ -58,26 +90,30 @@ fn sort_group(names: [[u8]]) -> List<Entry> {
   groups.sort(names, edit cache)
 }
 
-// Returns the splitters, as a run. They only decide how evenly the work is shared, and any others
-// would give the same result. Their indexes spread copies of one name over several buckets.
+// Returns an index from each stretch of the input. It's picked at random, since generated names
+// often repeat in a cycle that a fixed stride could fall in step with.
+pub fn first_sample(count: Size, block_size: BlockSize) -> List<Size> {
+  sample_count = min(count, count_buckets(count, block_size) * samples_per_bucket)
+  var rng = random.new(0)
+  List.filled_by(sample_count, k => {
+    Size(rng.between(share(count, k, sample_count), share(count, k + 1, sample_count) - 1))
+  })
+}
+
+// Returns the splitters, as a run, given a sample's indexes in rising order. They only decide how
+// evenly the work is shared, and any others would give the same result. Their indexes spread copies
+// of one name over several buckets.
 fn choose_splitters<T: Any>(
   items: [T],
   name_of: pure fn(T) -> [u8],
+  picks: [Size],
   bucket_count: Size,
 ) -> List<Entry> {
-  require 0 < bucket_count <= items.size
-
-  // One name is picked from each stretch of the input, at random, since generated names often
-  // repeat in a cycle that a fixed stride could fall in step with.
-  sample_count = min(items.size, bucket_count * samples_per_bucket)
-  var rng = random.new(0)
-  picks = List.filled_by(sample_count, k => {
-    rng.between(share(items.size, k, sample_count), share(items.size, k + 1, sample_count) - 1)
-  })
+  require picks.size > 0, bucket_count > 0
 
   sample = sort_group(picks.map(index => name_of(items[index])))
   run_of(items, name_of, List.filled_by(bucket_count - 1, k => {
-    Size(picks[sample[share(sample_count, k + 1, bucket_count)].index])
+    picks[sample[share(picks.size, k + 1, bucket_count)].index]
   }))
 }
 

@@ -28,9 +28,8 @@ test "any splitters give the same result" (seed: u64, size: SmallSize, picks: Li
 
 type Pattern = rising | falling | all_equal | two_names | cycle
 
-test "the buckets are about even, whatever pattern the input has" {
-  pattern = each(Pattern.all)
-  names = List.filled_by(4096, at => {
+fn patterned(pattern: Pattern) -> List<List<u8>> {
+  List.filled_by(4096, at => {
     number = match pattern {
       :rising => at
       :falling => 4096 - at
@@ -41,10 +40,45 @@ test "the buckets are about even, whatever pattern the input has" {
 
     number.zero_pad(4).into_bytes()
   })
+}
 
-  sorted = blocks.sort(names, bytes_of, 256, choose_splitters(names, bytes_of, 16))
+test "the first sample gives about even buckets, whatever pattern the input has" {
+  names = patterned(each(Pattern.all))
+  splitters = choose_splitters(names, bytes_of, first_sample(names.size, 86), 16)
+  expect blocks.sort(names, bytes_of, 256, splitters).largest_bucket() <= 2 * 256
+}
+
+// Puts the sampled names before all of the others, or after them.
+fn defeat_sample(edit names: [List<u8>], block_size: BlockSize, goes_last: Bool) {
+  for index in first_sample(names.size, block_size) {
+    names[index] = if goes_last { [255] } else { [] }
+  }
+}
+
+test "no bucket is over three times the usual size, even if the input defeats the sample" {
+  var names = patterned(each(Pattern.all))
+  defeat_sample(edit names, 128, each(false, true))
+  (splitters, sorted) = sort_blocks(names, bytes_of, 128)
   bounds = sorted.bucket_bounds()
-  for k in 0..16 { expect bounds[k + 1] - bounds[k] <= 2 * 256 }
+  for k in 1..bounds.size { expect bounds[k] - bounds[k - 1] <= 3 * 384 }
+  expect pairs(merge_buckets(names, bytes_of, splitters, sorted)) == plain.standard_sort(names)
+}
+
+test "related names that defeat the sample agree with the plain sort" (
+  seed: u64,
+  size: SmallSize,
+  goes_last: Bool,
+) {
+  var names = relatives(seed, 400)
+  defeat_sample(edit names, size, goes_last)
+  expect pairs(sort(names, bytes_of, size)) == plain.sort(names)
+}
+
+test "the second sample leaves no bucket crowded, however long the list is" {
+  count = each(21_505, 10_000_000, 12_845_056, 70_000_000, 1 << 32, 1 << 48)
+  size = block_size_for(count)
+  uncounted = (count.ceil_div(size) + 2) * sample_stride
+  expect blocks_per_bucket * size + uncounted <= most_crowding * blocks_per_bucket * size
 }
 
 test "the table of cuts stays small, however long the list is" {

@@ -1,0 +1,16 @@
+// Empties the names that the first sample picks among ten million, so that its splitters put all of
+// the others in one bucket. That mustn't take any more memory than other input does.
+
+import ../bench/library
+import ../passes
+import ./support/checks
+
+fn main() {
+  text = library.lines(:shuffled, 10_000_000)
+  var names = text.lines()
+  for index in passes.first_sample(names.size, passes.block_size_for(names.size)) {
+    names[index] = ""
+  }
+
+  checks.check("with the sample emptied", names)
+}
