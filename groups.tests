@@ -83,3 +83,28 @@ test "groups that just fill the cache, or just don't, agree with the standard so
   var cache = Cache.new()
   expect pairs(names, sort_after(borrowed(names), 0, edit cache)) == plain.standard_sort(names)
 }
+
+// These tests show which text is left unread.
+
+test "the cache begins after a stem that the whole group shares" {
+  stem = "CH2-".repeat(each(10, 100))
+  names = List.filled_by(least_for_lanes, at => "{stem}{999 - at}".into_bytes())
+  var cache = Cache.new()
+  _ = sort(borrowed(names), edit cache)
+  expect cache.bytes[Int(cache.line(0, 0))..].starts_with("999\u{0}")
+}
+
+test "a group that's in order isn't cached or merged" {
+  names = relatives(6, least_for_lanes).sorted()
+  var cache = Cache.new()
+  _ = sort(borrowed(names), edit cache)
+  expect cache.bytes.is_empty()
+}
+
+test "lookalikes are compared from where the cache stopped" {
+  names = ["AAAAyl", "ZZZZoxy"].map(name => name.bytes)
+  var run = [Entry { key: key_of(0, 'm'), index: 0 }, Entry { key: key_of(4, none), index: 1 }]
+  var cache = Cache.new()
+  finish_lookalikes(names, edit run, edit cache)
+  expect run == [Entry { key: key_of(0, 'm'), index: 1 }, Entry { key: key_of(4, 'y'), index: 0 }]
+}
