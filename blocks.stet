@@ -65,7 +65,7 @@ pub fn sort<T: Any>(
       // the likeliest to have left the processor's cache, whose lines hold four Strs each.
       for at in 0..run.size by 4 { items.prefetch(start + at) }
       edit row = batch_cuts.chunk(k, bucket_count + 1)
-      ranks = runs.ranks(index => name_of(items[index]), run, splitters)
+      ranks = runs.ranks(items, name_of, run, splitters)
       for bucket, rank in ranks { row[bucket + 1] = u32(rank) }
       row[bucket_count] = u32(run.size)
     }

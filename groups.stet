@@ -96,7 +96,7 @@ fn sort_in_parts(names: [[u8]], skip: Size, edit cache: Cache, part_size: Size) 
     bounds.push(entries.size)
   }
 
-  runs.merge_all(index => names[index], entries, bounds)
+  runs.merge_all(names, entries, bounds)
 }
 
 fn sort_in_lanes(names: [[u8]], skip: Size, edit cache: Cache) -> List<Entry> {

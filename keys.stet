@@ -6,6 +6,8 @@
 // in the high bits, and below it is the byte, counted down from 255. A name that has no byte left
 // gets 256, which puts it before every name that it's a prefix of.
 
+import ./order { byte_at, shared_size }
+
 pub type Key = Int where it >= 0
 
 const byte_bits = 9
@@ -15,6 +17,7 @@ const ended = 256
 // the empty name, which is how each sorted run begins.
 pub inline fn key_at(name: [u8], shared: Size) -> Key {
   require shared <= name.size
+  claim result == shared * 512 + 255 - byte_at(name, shared)
 
   (shared << byte_bits) + if shared < name.size { 255 - Int(name[shared]) } else { ended }
 }
@@ -27,11 +30,16 @@ pub inline fn key_of(shared: Size, byte: u8?) -> Key {
 pub inline fn shared_length(key: Key) -> Size { key >> byte_bits }
 
 // Whether the name has no bytes after the shared ones, so that it's equal to its base.
-pub inline fn has_ended(key: Key) -> Bool { (key & ended) != 0 }
+pub inline fn has_ended(key: Key) -> Bool {
+  claim result == (key % 512 >= 256)
+
+  (key & ended) != 0
+}
 
 // Returns the first position from `start` on at which the names differ, or one of them ends.
 pub inline fn first_difference(a: [u8], b: [u8], start: Size) -> Size {
   require start <= a.size, start <= b.size
+  claim if start <= shared_size(a, b) { result == shared_size(a, b) }
 
   start + a[start..].common_prefix(b[start..]).size
 }

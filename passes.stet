@@ -200,7 +200,7 @@ fn merge_bucket<T: Any>(
 
   var parts = long_pieces
   if not rest.is_empty() { parts.push(rest) }
-  for at, entry in runs.merge_uneven(index => name_of(items[index]), parts) {
+  for at, entry in runs.merge_uneven(items, name_of, parts) {
     out[at] = Place { index: entry.index, shared: shared_length(entry.key) }
   }
 }
