@@ -8,6 +8,8 @@
 // the lines that a level of merging uses close together, and a few long names don't spread them
 // out.
 
+part proofs/cache
+
 import cpu/simd512
 
 pub const line_size = 64
@@ -22,7 +24,12 @@ const lookahead = 24
 
 type PlaneSize = u32 where it <= (max_names + 1) * line_size
 
-pub type Cache { plane_size: PlaneSize = 0, pub readonly bytes: List<u8> = [] }
+pub type Cache {
+  pub readonly plane_size: PlaneSize = 0,
+  pub readonly bytes: List<u8> = [],
+  pub readonly forms: ProofOnly<List<List<u8>>> = proof_only([]),
+}
+  claim holds_forms(@bytes, @plane_size, @forms)
 
 pub fn Cache.new() -> Cache { Cache {} }
 
@@ -36,18 +43,34 @@ pub inline fn Cache.line(self, plane: u32, index: u32) -> u32 {
 // Replaces the cached names, and leaves out the first `skip` bytes of each.
 pub simd fn Cache.load(edit self, names: [[u8]], skip: Size) {
   require names.size <= max_names
+  proved require every name in names { skip <= name.size }
+  claim @forms == forms_of(names, skip)
 
   simd512.enable()
   var longest = skip
-  for name in names { longest = max(longest, name.size) }
+  for at, name in names {
+    invariant longest >= skip and every i in 0..at { names[i].size <= longest }
+
+    longest = max(longest, name.size)
+  }
 
   plane_size = (names.size + 1) * line_size
   @plane_size = PlaneSize(plane_size)
+  @forms = proof_only(forms_of(names, skip))
   @bytes.grow_to((min(longest - skip, reach) / line_size + 1) * plane_size, 0)
 
   // This goes backward, because `store` may write over the line before a name's own.
   edit bytes = @bytes[..]
   for index, name in reverse names {
+    invariant every i in index..names.size {
+      is_stored(
+        bytes,
+        (i + 1) * line_size,
+        plane_size,
+        names[i][skip..min(names[i].size, skip + reach)],
+      )
+    }
+
     if names.get(index - lookahead) is some(next) { prefetch(next, skip) }
     store(name.first_items(skip + reach), skip, edit bytes, (index + 1) * line_size, plane_size)
   }
@@ -61,8 +84,28 @@ inline fn prefetch(name: [u8], skip: Size) {
 }
 
 inline fn store(name: [u8], skip: Size, edit bytes: [u8], first_line: Size, plane_size: Size) {
+  proved require skip <= name.size <= skip + reach,
+    line_size <= first_line <= plane_size - line_size
+  proved require place_of(first_line, plane_size, (name.size - skip) / line_size * line_size)
+      + line_size
+    <= bytes.size
+  claim is_stored(bytes, first_line, plane_size, name[skip..])
+  claim every at in 0..bytes.size {
+    is_near(first_line, plane_size, at) or bytes[at] == (old bytes)[at]
+  }
+
   var from = skip, line = first_line
   while name.size - from >= line_size {
+    invariant skip <= from <= name.size and (from - skip) % line_size == 0
+    invariant line == place_of(first_line, plane_size, from - skip)
+    invariant every at in 0..from - skip {
+      bytes[place_of(first_line, plane_size, at)] == name[skip + at]
+    }
+
+    invariant every at in 0..bytes.size {
+      is_near(first_line, plane_size, at) or bytes[at] == (old bytes)[at]
+    }
+
     copy_bytes<line_size>(name, from, edit bytes, line)
     from += line_size
     line += plane_size
@@ -83,6 +126,10 @@ inline fn store(name: [u8], skip: Size, edit bytes: [u8], first_line: Size, plan
 }
 
 inline fn copy_bytes<n>(name: [u8], from: Int, edit bytes: [u8], to: Int) {
+  claim every at in 0..bytes.size {
+    bytes[at] == if to <= at < to + n { name[from + at - to] } else { (old bytes)[at] }
+  }
+
   source = name[from..from + n]
   edit target = bytes[to..to + n]
   for k in 0..n { target[k] = source[k] }
