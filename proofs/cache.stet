@@ -87,12 +87,16 @@ pub spec fn is_line_of(line: [u8], form: [u8], start: Int) -> Bool {
   }
 }
 
+pub spec fn Cache.line_start(self, plane: Int, index: Int) -> Int {
+  plane * @plane_size + (index + 1) * line_size
+}
+
 pub proof fn Cache.has_forms(self) { claim are_forms(@forms) }
 
 pub proof fn Cache.has_line(self, plane: Int, index: Int) {
   require 0 <= index < @forms.size, 0 <= plane * line_size <= @forms[index].size
 
-  spec start = plane * @plane_size + (index + 1) * line_size
+  spec start = @line_start(plane, index)
   claim 0 <= start <= @bytes.size - line_size
   claim is_line_of(@bytes[start..start + line_size], @forms[index], plane * line_size)
 
