@@ -157,3 +157,24 @@ proof fn scan_moves_on(
     and index_in(b_now) == index_in(b)
   order.first_difference_decides(forms[index_in(a)], forms[index_in(b)])
 }
+
+// Of two heads that follow one base, the smaller slot goes first once their tie is broken, and the
+// other then has that name as its base.
+pub proof fn slots_decide(forms: [[u8]], base: [u8], a_was: Slot, b_was: Slot, a: Slot, b: Slot) {
+  require cache.are_forms(forms), has_base(forms, base, a_was), has_base(forms, base, b_was)
+  require not forms[index_in(a_was)].less(base), not forms[index_in(b_was)].less(base)
+  require index_in(a_was) != index_in(b_was)
+  require is_moved_on(forms, a_was, b_was, a, b), not is_tie(a, b)
+
+  spec (i, j) = (index_in(a_was), index_in(b_was))
+  claim index_in(a) == i and index_in(b) == j
+  claim if a < b {
+    precedes(forms, i, j) and has_base(forms, forms[i], b) and a_was / 0x1_0000 <= b_was / 0x1_0000
+  } else {
+    precedes(forms, j, i) and has_base(forms, forms[j], a) and b_was / 0x1_0000 <= a_was / 0x1_0000
+  }
+
+  prove is_form(forms[i]) and is_form(forms[j])
+  order.keys_decide(base, forms[i], forms[j])
+  order.keys_decide(base, forms[j], forms[i])
+}
