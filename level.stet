@@ -364,12 +364,16 @@ spec fn Level.is_first_head(self, last: Int, at: Int, is_kept: Bool, slot: Slot)
   }
 }
 
-pub proof fn Level.lane_starts(self, pair: Int, i: Int, j: Int, is_a_last: Bool, a: Slot, b: Slot) {
+// Whether the last name that's written before a split is from the left.
+pub spec fn Level.is_left_last(self, pair: Int, i: Int, j: Int) -> Bool {
+  j == @right(pair) or (i > @left(pair) and precedes(@forms, @index(j - 1), @index(i - 1)))
+}
+
+pub proof fn Level.lane_starts(self, pair: Int, i: Int, j: Int, a: Slot, b: Slot) {
+  spec is_a_last = @is_left_last(pair, i, j)
   spec last = if is_a_last { i - 1 } else { j - 1 }
 
   require @is_valid(), @splits_pair(pair, i, j)
-  require is_a_last
-    == (j == @right(pair) or (i > @left(pair) and precedes(@forms, @index(j - 1), @index(i - 1))))
   require if i == @left(pair) and j == @right(pair) {
     a == @slot(i) and b == @slot(j)
   } else {

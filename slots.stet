@@ -37,6 +37,14 @@ pub inline fn new(shared: u32, byte: u8, index: u32) -> Slot {
   of_fields(reach - shared, byte, index)
 }
 
+// The slot of a name that begins a run.
+pub inline fn first(byte: u8, index: u32) -> Slot {
+  require index <= index_mask
+  claim result == slot_of(255, byte, index)
+
+  run_start | new(0, byte, index)
+}
+
 inline fn of_fields(unshared: Unshared, byte: u8, index: u32) -> Slot {
   claim if index <= index_mask { result == slot_of(unshared, byte, index) }
 
