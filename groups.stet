@@ -1,12 +1,16 @@
 // Sorts a group of names on one thread, in vector lanes if there are enough to fill them.
 
+part proofs/groups
+
 import masks
 import cpu/simd512
-import ./cache { Cache, max_names }
+import ./cache { Cache, form_of, forms_of, max_names }
 import ./keys { key_at, key_of, shared_length }
 import ./lanes
-import ./runs { Entry }
-import ./slots { Slot }
+import ./level { is_linked }
+import ./order { share_a_stem, shared_size }
+import ./runs { Entry, are_runs, follows, holds, index_before, is_run }
+import ./slots { Slot, byte_in, index_in, top_in }
 
 // Fewer names than this are sorted sooner by one merge at a time.
 const least_for_lanes = 400
@@ -17,14 +21,21 @@ const lookahead = 24
 
 // Returns a single run of the names. The cache is only scratch space.
 pub fn sort(names: [[u8]], edit cache: Cache) -> List<Entry> {
+  claim result.size == names.size and is_run(names, result)
+  decreases (names.size, 4)
+
   if names.size < least_for_lanes { return runs.sort(names) }
 
-  // allow(may-not-terminate): finish_lookalikes comes back with at most 3/4 of the names.
+  // allow(deep-input): finish_lookalikes comes back with at most 3/4 of the names.
   run_if_sorted(names) else sort_after(names, skip_for(names), edit cache)
 }
 
 // The same, for names that are known to begin with the same `skip` bytes.
 pub fn sort_after(names: [[u8]], skip: Size, edit cache: Cache) -> List<Entry> {
+  proved require share_a_stem(names, skip)
+  claim result.size == names.size and is_run(names, result)
+  decreases (names.size, 3)
+
   if names.size < least_for_lanes { return runs.sort(names) }
   if names.size <= max_names { return sort_in_lanes(names, skip, edit cache) }
   sort_in_parts(names, skip, edit cache, max_names)
@@ -32,10 +43,18 @@ pub fn sort_after(names: [[u8]], skip: Size, edit cache: Cache) -> List<Entry> {
 
 // Gives up at the first name that's out of order, so it costs little unless it succeeds.
 simd fn run_if_sorted(names: [[u8]]) -> List<Entry>? {
+  claim if result is some(run) { run.size == names.size and is_run(names, run) }
+
   simd512.enable()
   var run = List<Entry>(), before: [u8] = []
   run.reserve(names.size)
   for index, name in names {
+    invariant run.size == index
+      and is_run(names, run)
+      and every at in 0..index { run[at].index == at }
+    invariant before == runs.name_or_empty(names, index - 1)
+
+    proof order.first_difference_decides(before, name)
     prefetch(names, index + lookahead)
     shared = shared_prefix(before, name)
     key = key_at(name, shared)
@@ -50,14 +69,20 @@ simd fn run_if_sorted(names: [[u8]]) -> List<Entry>? {
 // Returns how many leading bytes can be skipped in all of the names. Finding that out means reading
 // them all, so it gives up with 0 as soon as there's little to gain.
 simd fn skip_for(names: [[u8]]) -> Size {
+  claim share_a_stem(names, result)
+
   simd512.enable()
   first = names.first() else return 0
   var skip = first.size
   for index, name in names {
+    invariant skip <= first.size and every at in 0..index { skip <= shared_size(first, names[at]) }
+
     prefetch(names, index + lookahead)
     skip = shared_prefix(first[..skip], name)
     if skip < cache.line_size / 2 { return 0 }
   }
+
+  prove share_a_stem(names, skip) by { stem_of_first(names, skip) }
 
   skip
 }
@@ -72,6 +97,7 @@ inline fn prefetch(names: [[u8]], index: Int) {
 // This is faster than `common_prefix` where most of both names is expected to match.
 inline fn shared_prefix(a: [u8], b: [u8]) -> Size {
   claim result == a.common_prefix(b).size
+  claim result == shared_size(a, b)
 
   size = min(a.size, b.size)
   if size < vector_size { return a.common_prefix(b).size }
@@ -86,13 +112,25 @@ inline fn shared_prefix(a: [u8], b: [u8]) -> Size {
 }
 
 fn sort_in_parts(names: [[u8]], skip: Size, edit cache: Cache, part_size: Size) -> List<Entry> {
-  var entries = List<Entry>(), bounds: List<Int> = [0]
-  for part in names.chunks(part_size) {
-    start = entries.size
-    for entry in sort_in_lanes(part, skip, edit cache) {
-      entries.push(Entry { ..entry, index: start + entry.index })
-    }
+  require 0 < part_size <= max_names
+  proved require share_a_stem(names, skip)
+  claim result.size == names.size and is_run(names, result)
+  decreases (names.size, 2)
 
+  var entries = List<Entry>(), bounds: List<Int> = [0]
+  while entries.size < names.size {
+    invariant bounds.size > 0
+      and bounds[0] == 0
+      and bounds[bounds.size - 1] == entries.size <= names.size
+    invariant are_runs(names, entries, bounds)
+    decreases names.size - entries.size
+
+    start = entries.size
+    piece = names[start..min(start + part_size, names.size)]
+    run = sort_in_lanes(piece, skip, edit cache)
+    spec before = entries
+    entries.append(run.map(entry => Entry { ..entry, index: start + entry.index }))
+    proof part_is_added(names, before, bounds, run, entries)
     bounds.push(entries.size)
   }
 
@@ -100,24 +138,57 @@ fn sort_in_parts(names: [[u8]], skip: Size, edit cache: Cache, part_size: Size) 
 }
 
 fn sort_in_lanes(names: [[u8]], skip: Size, edit cache: Cache) -> List<Entry> {
+  require 0 < names.size <= max_names
+  proved require share_a_stem(names, skip)
+  claim result.size == names.size and is_run(names, result)
+  decreases (names.size, 1)
+
   cache.load(names, skip)
   sorted = lanes.sort(cache, names.size)
+  proof cache.has_forms()
+  prove is_sorted_by_form(names, skip, sorted)
   var run = sorted.map(slot => entry_of(slot, skip))
 
   // Names with equal cached forms are now together, and each but the first seems to have ended.
   var end = 1
   while sorted[end..].find_where(slot => slots.byte_of(slot) == 0) is some(gap) {
+    invariant 1 <= end <= sorted.size
+      and (end == 1 or end == sorted.size or byte_in(sorted[end]) != 0)
+    invariant is_finished_to(names, skip, sorted, run, end)
+    decreases sorted.size - end
+
+    spec (done, before) = (end, run)
     start = end + gap - 1
     end = start + 2
-    while end < sorted.size and slots.byte_of(sorted[end]) == 0 { end += 1 }
+    while end < sorted.size and slots.byte_of(sorted[end]) == 0 {
+      invariant start + 2 <= end <= sorted.size
+        and every at in start + 1..end { byte_in(sorted[at]) == 0 }
+
+      end += 1
+    }
+
+    prove every at in done..=start { byte_in(sorted[at]) != 0 } by {
+      prove sorted[done..][at - done] == sorted[at]
+    }
+
+    proof lookalikes_are_found(names, skip, sorted, run, done, start, end)
     finish_lookalikes(names, edit run[start..end], edit cache)
+    proof lookalikes_are_finished(names, skip, sorted, before, run, done, start, end)
   }
 
+  prove every at in end..sorted.size { byte_in(sorted[at]) != 0 } by {
+    prove sorted[end..][at - end] == sorted[at]
+  }
+
+  proof all_are_finished(names, skip, sorted, run, end)
   run[0].key = key_at(names[run[0].index], 0)
   run
 }
 
 inline fn entry_of(slot: Slot, skip: Size) -> Entry {
+  claim result.index == index_in(slot)
+    and (slot >= slots.run_start or result.key == key_in(slot, skip))
+
   byte = slots.byte_of(slot)
   key = key_of(skip + slots.shared_of(slot), if byte == 0 { none } else { byte })
   Entry { key, index: slots.index_of(slot) }
@@ -128,9 +199,15 @@ inline fn entry_of(slot: Slot, skip: Size) -> Entry {
 // the names around them earlier than that, so the first key and the next name's key stay right.
 fn finish_lookalikes(names: [[u8]], edit run: [Entry], edit cache: Cache) {
   require run.size >= 2
+  proved require are_lookalikes(names, run)
+  claim is_resorted(names, old run, run)
+  decreases (names.size, 0)
 
   seen = shared_length(run[1].key)
-  if run.all(entry => names[entry.index].size == seen) { return }
+  if run.all(entry => names[entry.index].size == seen) {
+    proof equal_lookalikes(names, run)
+    return
+  }
 
   (first_key, indexes) = (run[0].key, run.map(entry => entry.index))
   rests = indexes.map(index => names[index][seen..])
@@ -138,6 +215,8 @@ fn finish_lookalikes(names: [[u8]], edit run: [Entry], edit cache: Cache) {
   // The lanes get another turn only if this one set a good part of the names aside.
   sorted = if 4 * run.size <= 3 * names.size { sort(rests, edit cache) } else { runs.sort(rests) }
   for at, entry in sorted {
+    invariant every i in 0..at { is_put_back(names, indexes, seen, sorted[i], run[i]) }
+
     shared = seen + shared_length(entry.key)
     run[at] = Entry {
       key: key_at(names[indexes[entry.index]], shared),
@@ -146,4 +225,5 @@ fn finish_lookalikes(names: [[u8]], edit run: [Entry], edit cache: Cache) {
   }
 
   run[0].key = first_key
+  proof rests_decide(names, old run, indexes, rests, sorted, run)
 }

@@ -24,6 +24,8 @@ pub inline fn key_at(name: [u8], shared: Size) -> Key {
 
 // The same, for a name that isn't at hand. `byte` is none if it ends after the shared bytes.
 pub inline fn key_of(shared: Size, byte: u8?) -> Key {
+  claim result == shared * 512 + if byte is some(next) { 255 - Int(next) } else { 256 }
+
   (shared << byte_bits) + if byte is some(next) { 255 - Int(next) } else { ended }
 }
 

@@ -38,6 +38,13 @@ pub spec fn precedes(names: [[u8]], i: Int, j: Int) -> Bool {
     and (names[i].less(names[j]) or (names[i] == names[j] and i < j))
 }
 
+// Whether all of the names begin with the same `skip` bytes.
+pub spec fn share_a_stem(names: [[u8]], skip: Int) -> Bool {
+  every i in 0..names.size {
+    every j in 0..names.size { skip <= shared_size(names[i], names[j]) }
+  }
+}
+
 pub proof fn first_difference_decides(a: [u8], b: [u8]) {
   spec shared = shared_size(a, b)
   claim shared_size(b, a) == shared
@@ -73,7 +80,21 @@ pub proof fn keys_decide(base: [u8], a: [u8], b: [u8]) {
   prove shared_size(a, b) >= min(shared, shared_size(base, b))
 }
 
-pub proof fn precedes_is_transitive(names: [[u8]], i: Int, j: Int, k: Int) {
-  require precedes(names, i, j), precedes(names, j, k)
-  claim precedes(names, i, k)
+pub proof fn shared_with_both(base: [u8], a: [u8], b: [u8]) {
+  claim shared_size(a, b) >= min(shared_size(base, a), shared_size(base, b))
+}
+
+// Leaving out bytes that two names share doesn't change their order.
+pub proof fn stem_is_ignored(a: [u8], b: [u8], skip: Int) {
+  require 0 <= skip <= shared_size(a, b)
+  claim shared_size(a[skip..], b[skip..]) == shared_size(a, b) - skip
+  claim a[skip..].less(b[skip..]) == a.less(b) and (a[skip..] == b[skip..]) == (a == b)
+
+  first_difference_decides(a, b)
+  first_difference_decides(a[skip..], b[skip..])
+  rest = shared_size(a[skip..], b[skip..])
+  prove skip + rest >= shared_size(a, b)
+  prove if skip + rest > shared_size(a, b) {
+    a[skip..][shared_size(a, b) - skip] == b[skip..][shared_size(a, b) - skip]
+  }
 }
