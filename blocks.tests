@@ -13,7 +13,7 @@ test "a piece's shared lengths are exact, even if they were too long to pack" {
   stem = "C".repeat(each(510, 511, 512, 5000))
   names = [stem + "O", stem + "NO", "Br", stem + "N", stem]
   blocks = sort(names, name => name.bytes, 15_360, [])
-  run = blocks.piece(0, 0).run(index => names[index].bytes)
+  run = blocks.piece(0, 0).run(names, name => name.bytes)
   expect run.map(entry => (Int(entry.index), Int(shared_length(entry.key))))
     == [(2, 0), (4, 0), (3, stem.size), (1, stem.size + 1), (0, stem.size)]
 }

@@ -187,7 +187,7 @@ fn merge_bucket<T: Any>(
     if block + pieces_ahead < sorted.count { sorted.piece(block + pieces_ahead, bucket).prefetch() }
     piece = sorted.piece(block, bucket)
     if is_long(piece.size(), out.size, sorted.count) {
-      long_pieces.push(piece.run(index => name_of(items[index])))
+      long_pieces.push(piece.run(items, name_of))
     } else {
       for at in 0..piece.size() { indexes.push(piece.index(at)) }
     }

@@ -65,3 +65,13 @@ pub proof fn run_is_ordered(names: [[u8]], run: [Entry]) {
     every i in 0..j { precedes(names, run[i].index, run[j].index) }
   }
 }
+
+pub proof fn marks_are_ordered(names: [[u8]], marks: [Entry], i: Int, j: Int) {
+  require are_marks(names, marks), 0 <= i <= j < marks.size
+  claim marks[i].index < names.size
+    and marks[j].index < names.size
+    and not precedes(names, marks[j].index, marks[i].index)
+  decreases j
+
+  if i < j { marks_are_ordered(names, marks, i, j - 1) }
+}
