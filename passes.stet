@@ -7,14 +7,17 @@
 // 2. Each bucket, which is all that lies between two splitters, is merged from one piece of each
 //    block. The buckets, end to end, are the result.
 
+part proofs/passes
+
 import parallel
 import random
-import ./blocks { BlockSize, Blocks }
+import ./blocks { BlockSize, Blocks, Piece, are_picks, is_in_bucket }
 import ./cache { Cache }
 import ./groups
 import ./keys { first_difference, key_at, shared_length }
+import ./order { key_after, names_of, precedes, share_a_stem, shared_size }
 import ./prefixsort { Place }
-import ./runs { Entry }
+import ./runs { Entry, are_apart, are_marks, follows, holds, index_before, is_run }
 
 // The lanes are full at a multiple of 1,024. An odd multiple keeps their parts of a list from
 // competing for the same places in the processor's cache.
@@ -51,15 +54,20 @@ const sample_stride = 16
 pub fn block_size_for(count: Size) -> BlockSize { max(usual_block_size, 2 * count.isqrt()) }
 
 pub fn sort<T: Any>(items: [T], name_of: pure fn(T) -> [u8], block_size: BlockSize) -> List<Place> {
-  bucket_size = blocks_per_bucket * block_size
-  if items.size <= bucket_size {
-    return sort_group(items.map(item => name_of(item))).map(entry => {
-      Place { index: entry.index, shared: shared_length(entry.key) }
-    })
+  claim is_sorted(names_of(items, name_of), result)
+
+  if items.size <= blocks_per_bucket * block_size {
+    names = items.map(item => name_of(item))
+    prove names == names_of(items, name_of)
+    return sort_group(names).map(entry => place_of(entry))
   }
 
   (splitters, sorted) = sort_blocks(items, name_of, block_size)
   merge_buckets(items, name_of, splitters, sorted)
+}
+
+inline fn place_of(entry: Entry) -> Place {
+  Place { index: entry.index, shared: shared_length(entry.key) }
 }
 
 // Returns the splitters, and the sorted blocks that they cut.
@@ -69,6 +77,8 @@ fn sort_blocks<T: Any>(
   block_size: BlockSize,
 ) -> (List<Entry>, Blocks) {
   require items.size > 0
+  claim are_marks(names_of(items, name_of), result.0)
+    and result.1.is_cut(names_of(items, name_of), result.0)
 
   bucket_count = count_buckets(items.size, block_size)
   splitters = choose_splitters(items, name_of, first_sample(items.size, block_size), bucket_count)
@@ -86,6 +96,8 @@ fn count_buckets(count: Size, block_size: BlockSize) -> Size {
 }
 
 fn sort_group(names: [[u8]]) -> List<Entry> {
+  claim result.size == names.size and is_run(names, result)
+
   var cache = Cache.new()
   groups.sort(names, edit cache)
 }
@@ -93,11 +105,19 @@ fn sort_group(names: [[u8]]) -> List<Entry> {
 // Returns an index from each stretch of the input. It's picked at random, since generated names
 // often repeat in a cycle that a fixed stride could fall in step with.
 pub fn first_sample(count: Size, block_size: BlockSize) -> List<Size> {
+  require count > 0
+  claim are_picks(result, count) and result.size > 0
+
   sample_count = min(count, count_buckets(count, block_size) * samples_per_bucket)
-  var rng = random.new(0)
-  List.filled_by(sample_count, k => {
-    Size(rng.between(share(count, k, sample_count), share(count, k + 1, sample_count) - 1))
-  })
+  var rng = random.new(0), picks = List<Size>()
+  for k in 0..sample_count {
+    invariant picks.size == k and are_picks(picks, count * k / sample_count)
+
+    proof shares_rise(count, k, k + 1, sample_count)
+    picks.push(rng.between(share(count, k, sample_count), share(count, k + 1, sample_count) - 1))
+  }
+
+  picks
 }
 
 // Returns the splitters, as a run, given a sample's indexes in rising order. They only decide how
@@ -110,15 +130,32 @@ fn choose_splitters<T: Any>(
   bucket_count: Size,
 ) -> List<Entry> {
   require picks.size > 0, bucket_count > 0
+  proved require are_picks(picks, items.size)
+  claim are_marks(names_of(items, name_of), result)
 
-  sample = sort_group(picks.map(index => name_of(items[index])))
-  run_of(items, name_of, List.filled_by(bucket_count - 1, k => {
-    picks[sample[share(picks.size, k + 1, bucket_count)].index]
-  }))
+  names = picks.map(index => name_of(items[index]))
+  sample = sort_group(names)
+  proof runs.run_is_ordered(names, sample)
+  prove every k in 0..bucket_count - 1 {
+    picks.size * k / bucket_count <= picks.size * (k + 1) / bucket_count < picks.size
+  } by {
+    shares_rise(picks.size, k, k + 1, bucket_count)
+  }
+
+  indexes = List.filled_by(
+    bucket_count - 1,
+    k => picks[sample[share(picks.size, k + 1, bucket_count)].index],
+  )
+  run_of(items, name_of, indexes)
 }
 
 // Gives keys to items that are already in order.
 fn run_of<T: Any>(items: [T], name_of: pure fn(T) -> [u8], indexes: [Size]) -> List<Entry> {
+  spec names = names_of(items, name_of)
+  proved require every index in indexes { index < items.size }
+  proved require every at in 1..indexes.size { not precedes(names, indexes[at], indexes[at - 1]) }
+  claim are_marks(names, result)
+
   List.filled_by(indexes.size, at => {
     name = name_of(items[indexes[at]])
     shared = if at == 0 { 0 } else { first_difference(name_of(items[indexes[at - 1]]), name, 0) }
@@ -128,7 +165,8 @@ fn run_of<T: Any>(items: [T], name_of: pure fn(T) -> [u8], indexes: [Size]) -> L
 
 // Returns how much of `total` is in the first `taken` of `parts` nearly equal parts.
 fn share(total: Size, taken: Size, parts: Size) -> Size {
-  require parts > 0
+  require parts > 0, taken <= parts
+  claim result == total * taken / parts
 
   Size(i128(total) * taken / parts)
 }
@@ -139,73 +177,230 @@ fn merge_buckets<T: Any>(
   splitters: [Entry],
   sorted: Blocks,
 ) -> List<Place> {
+  spec names = names_of(items, name_of)
+  proved require are_marks(names, splitters), sorted.is_cut(names, splitters)
+  claim is_sorted(names, result)
+
   bounds = sorted.bucket_bounds()
   var places = List.filled(items.size, Place { index: 0, shared: 0 })
 
   batch_size = sorted.bucket_count.ceil_div(batch_count)
-  batch_bounds =
-    List.filled_by(batch_count + 1, batch => bounds[min(batch * batch_size, sorted.bucket_count)])
+  firsts = List.filled_by(batch_count + 1, batch => min(batch * batch_size, sorted.bucket_count))
+  batch_bounds = firsts.map(bucket => bounds[bucket])
+  prove every k in 0..batch_count { 0 <= firsts[k] <= firsts[k + 1] <= sorted.bucket_count }
 
   // allow(slow-guard): the bounds are checked once for the whole sort.
   parallel.parts(edit places, batch_bounds, (batch, edit batch_places) => {
-    var cache = Cache.new()
-    for bucket in batch * batch_size..min((batch + 1) * batch_size, sorted.bucket_count) {
-      edit out =
-        batch_places[bounds[bucket] - batch_bounds[batch]..bounds[bucket + 1] - batch_bounds[batch]]
-      merge_bucket(items, name_of, sorted, bucket, skip_in(splitters, bucket), edit cache, edit out)
+    invariant every bucket in 0..firsts[batch] {
+      is_bucket(names, splitters, bucket, places, bounds[bucket], bounds[bucket + 1])
     }
+
+    merge_batch(
+      items,
+      name_of,
+      splitters,
+      sorted,
+      bounds,
+      firsts[batch],
+      firsts[batch + 1],
+      edit batch_places,
+    )
   })
 
-  // A bucket's first name hasn't yet been compared with the last one of the bucket before.
-  for at in bounds {
+  proof buckets_are_joined(names, splitters, bounds, places)
+  join_buckets(items, name_of, bounds, edit places)
+  places
+}
+
+// Merges the buckets from `first` up to `end`, whose places are `out`.
+fn merge_batch<T: Any>(
+  items: [T],
+  name_of: pure fn(T) -> [u8],
+  splitters: [Entry],
+  sorted: Blocks,
+  bounds: [Int],
+  first: Int,
+  end: Int,
+  edit out: [Place],
+) {
+  spec names = names_of(items, name_of)
+  require 0 <= first <= end < bounds.size
+  proved require are_marks(names, splitters),
+    sorted.is_cut(names, splitters),
+    sorted.are_bounds(bounds)
+  proved require out.size == bounds[end] - bounds[first]
+  claim every bucket in first..end {
+    is_bucket(
+      names,
+      splitters,
+      bucket,
+      out,
+      bounds[bucket] - bounds[first],
+      bounds[bucket + 1] - bounds[first],
+    )
+  }
+
+  var cache = Cache.new()
+  for bucket in first..end {
+    invariant every done in first..bucket {
+      is_bucket(
+        names,
+        splitters,
+        done,
+        out,
+        bounds[done] - bounds[first],
+        bounds[done + 1] - bounds[first],
+      )
+    }
+
+    edit places = out[bounds[bucket] - bounds[first]..bounds[bucket + 1] - bounds[first]]
+    merge_bucket(items, name_of, splitters, sorted, bucket, edit cache, edit places)
+  }
+}
+
+// A bucket's first name hasn't yet been compared with the last one of the bucket before.
+fn join_buckets<T: Any>(
+  items: [T],
+  name_of: pure fn(T) -> [u8],
+  bounds: [Int],
+  edit places: [Place],
+) {
+  spec names = names_of(items, name_of)
+  proved require is_sorted_but_for(names, places, bounds)
+  claim is_sorted(names, places)
+
+  for k, at in bounds {
+    invariant is_sorted_but_for(names, places, bounds[k..])
+
     if 0 < at < places.size {
       (before, after) = (items[places[at - 1].index], items[places[at].index])
       places[at].shared = first_difference(name_of(before), name_of(after), 0)
     }
   }
-
-  places
 }
 
 // Every name between two splitters begins with the bytes that those two share.
 fn skip_in(splitters: [Entry], bucket: Int) -> Size {
+  require bucket >= 0
+
   if bucket < splitters.size { shared_length(splitters[bucket].key) } else { 0 }
 }
 
 fn merge_bucket<T: Any>(
   items: [T],
   name_of: pure fn(T) -> [u8],
+  splitters: [Entry],
   sorted: Blocks,
   bucket: Int,
-  skip: Size,
   edit cache: Cache,
   edit out: [Place],
 ) {
+  spec names = names_of(items, name_of)
+  require 0 <= bucket <= splitters.size
+  proved require are_marks(names, splitters), sorted.is_cut(names, splitters)
+  proved require out.size
+    == sorted.total(bucket + 1, sorted.count) - sorted.total(bucket, sorted.count)
+  claim is_bucket(names, splitters, bucket, out, 0, out.size)
+
   var long_pieces = List<List<Entry>>(), indexes = List<Size>()
   indexes.reserve(out.size)
   for block in 0..sorted.count {
+    invariant are_gathered(names, splitters, bucket, sorted.start(block), long_pieces, indexes)
+    invariant long_pieces.sum(run => run.size) + indexes.size
+      == sorted.total(bucket + 1, block) - sorted.total(bucket, block)
+
     if block + pieces_ahead < sorted.count { sorted.piece(block + pieces_ahead, bucket).prefetch() }
     piece = sorted.piece(block, bucket)
+    proof sorted.has_piece(names, splitters, block, bucket, piece)
     if is_long(piece.size(), out.size, sorted.count) {
-      long_pieces.push(piece.run(items, name_of))
+      run = piece.run(items, name_of)
+      proof long_piece_is_gathered(
+        names,
+        splitters,
+        bucket,
+        sorted.start(block),
+        sorted.start(block + 1),
+        long_pieces,
+        indexes,
+        piece,
+        run,
+      )
+      long_pieces.push(run)
     } else {
-      for at in 0..piece.size() { indexes.push(piece.index(at)) }
+      spec before = indexes
+      for at in 0..piece.size() {
+        invariant is_extended(before, piece, at, indexes)
+
+        indexes.push(piece.index(at))
+      }
+
+      proof short_piece_is_gathered(
+        names,
+        splitters,
+        bucket,
+        sorted.start(block),
+        sorted.start(block + 1),
+        long_pieces,
+        before,
+        piece,
+        indexes,
+      )
     }
   }
 
   // The short pieces' names are scattered over the input, so they get their own list, and `indexes`
   // leads back. Taking the blocks in order is what keeps the sort stable.
-  var rest = groups.sort_after(names_at(items, name_of, indexes), skip, edit cache)
-  for edit entry in rest { entry.index = indexes[entry.index] }
+  proof unfold are_gathered(
+    names,
+    splitters,
+    bucket,
+    sorted.start(sorted.count),
+    long_pieces,
+    indexes,
+  )
+  short_names = names_at(items, name_of, indexes)
+  skip = skip_in(splitters, bucket)
+  proof bucket_has_stem(names, splitters, bucket, skip, indexes, short_names)
+  var rest = groups.sort_after(short_names, skip, edit cache)
+  spec local = rest
+  for at, edit entry in rest {
+    invariant every i in 0..rest.size {
+      rest[i].key == local[i].key
+        and rest[i].index == if i < at { indexes[local[i].index] } else { local[i].index }
+    }
 
+    entry.index = indexes[entry.index]
+  }
+
+  proof rest_is_a_run(
+    names,
+    splitters,
+    bucket,
+    sorted.start(sorted.count),
+    long_pieces,
+    indexes,
+    short_names,
+    local,
+    rest,
+  )
   var parts = long_pieces
   if not rest.is_empty() { parts.push(rest) }
-  for at, entry in runs.merge_uneven(items, name_of, parts) {
-    out[at] = Place { index: entry.index, shared: shared_length(entry.key) }
+  prove every run in parts {
+    every entry in run { is_in_bucket(names, splitters, bucket, entry.index) }
+  }
+
+  merged = runs.merge_uneven(items, name_of, parts)
+  for at, entry in merged {
+    invariant every i in 0..at { out[i] == place_of(merged[i]) }
+
+    out[at] = place_of(entry)
   }
 }
 
 fn names_at<T: Any>(items: [T], name_of: pure fn(T) -> [u8], indexes: [Size]) -> List<[u8]> {
+  proved require every index in indexes { index < items.size }
+  claim are_names_at(names_of(items, name_of), indexes, result)
+
   List.filled_by(indexes.size, at => {
     if indexes.get(at + items_ahead) is some(index) { items.prefetch(index) }
     name_of(items[indexes[at]])

@@ -15,11 +15,11 @@ pub fn sort(names: [Str]) -> List<Place> { sort_by(names, name => name.bytes) }
 // Like `sort`, for items of any type. `name_of` lends an item's name, which can be any bytes.
 pub fn sort_by<T: Any>(items: [T], name_of: pure fn(T) -> [u8]) -> List<Place> {
   // No name is lost. None is repeated either, since the order below is strict.
-  tested claim result.size == items.size and every place in result { place.index < items.size }
+  claim result.size == items.size and every place in result { place.index < items.size }
 
   // The order is bytewise and stable, and the shared lengths are exact.
-  tested claim if result.first() is some(first) { first.shared == 0 }
-  tested claim every at in 1..result.size {
+  claim if result.first() is some(first) { first.shared == 0 }
+  claim every at in 1..result.size {
     (before, after) = (result[at - 1].index, result[at].index)
     (a, b) = (name_of(items[before]), name_of(items[after]))
     (a.less(b) or (a == b and before < after)) and result[at].shared == a.common_prefix(b).size

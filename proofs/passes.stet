@@ -1,0 +1,239 @@
+// Why the buckets, end to end, are the whole order.
+
+part of passes
+
+pub spec fn is_sorted(names: [[u8]], places: [Place]) -> Bool {
+  is_sorted_but_for(names, places, [])
+}
+
+// The same, apart from the shared lengths at some places after the first.
+pub spec fn is_sorted_but_for(names: [[u8]], places: [Place], left_out: [Int]) -> Bool {
+  places.size == names.size and every at in 0..places.size {
+    places[at].index < names.size
+      and if at == 0 {
+        places[at].shared == 0
+      } else {
+        precedes(names, places[at - 1].index, places[at].index)
+          and (left_out.has(at)
+            or places[at].shared
+              == shared_size(names[places[at - 1].index], names[places[at].index]))
+      }
+  }
+}
+
+proof fn shares_rise(total: Int, taken: Int, more: Int, parts: Int) {
+  require total >= 0, 0 <= taken < more <= parts
+  claim 0 <= total * taken / parts <= total * more / parts <= total
+  claim if total >= parts { total * taken / parts < total * more / parts }
+  claim if total > 0 and more < parts { total * more / parts < total }
+}
+
+// Whether a stretch of the places has names of this bucket, sorted as if they were all there is.
+spec fn is_bucket(
+  names: [[u8]],
+  splitters: [Entry],
+  bucket: Int,
+  places: [Place],
+  start: Int,
+  end: Int,
+) -> Bool {
+  0 <= start <= end <= places.size and every at in start..end {
+    is_in_bucket(names, splitters, bucket, places[at].index)
+      and if at == start {
+        places[at].shared == 0
+      } else {
+        precedes(names, places[at - 1].index, places[at].index)
+          and places[at].shared == shared_size(names[places[at - 1].index], names[places[at].index])
+      }
+  }
+}
+
+spec fn bucket_at(bounds: [Int], at: Int) -> Int {
+  opaque
+
+  require bounds.size > 0, bounds[0] <= at < bounds[bounds.size - 1]
+  claim 0 <= result < bounds.size - 1 and bounds[result] <= at < bounds[result + 1]
+  decreases bounds.size
+
+  if bounds[bounds.size - 2] <= at {
+    bounds.size - 2
+  } else {
+    bucket_at(bounds[..bounds.size - 1], at)
+  }
+}
+
+proof fn buckets_are_joined(names: [[u8]], splitters: [Entry], bounds: [Int], places: [Place]) {
+  require are_marks(names, splitters), places.size == names.size
+  require bounds.size == splitters.size + 2, bounds[0] == 0, bounds[bounds.size - 1] == places.size
+  require every j in 0..bounds.size {
+    every i in 0..=j { bounds[i] <= bounds[j] }
+  }
+
+  require every bucket in 0..=splitters.size {
+    is_bucket(names, splitters, bucket, places, bounds[bucket], bounds[bucket + 1])
+  }
+
+  claim is_sorted_but_for(names, places, bounds)
+
+  prove every at in 0..places.size {
+    places[at].index < names.size
+      and if at == 0 {
+        places[at].shared == 0
+      } else {
+        precedes(names, places[at - 1].index, places[at].index)
+          and (bounds.has(at)
+            or places[at].shared
+              == shared_size(names[places[at - 1].index], names[places[at].index]))
+      }
+  } by {
+    bucket = bucket_at(bounds, at)
+    prove is_bucket(names, splitters, bucket, places, bounds[bucket], bounds[bucket + 1])
+    if at > 0 and at == bounds[bucket] {
+      before = bucket_at(bounds, at - 1)
+      prove is_bucket(names, splitters, before, places, bounds[before], bounds[before + 1])
+      runs.marks_are_ordered(names, splitters, before, bucket - 1)
+    }
+  }
+}
+
+// What a bucket has from the names before `end`: runs that are apart, and a list of other indexes
+// in which equal names are in order.
+spec fn are_gathered(
+  names: [[u8]],
+  splitters: [Entry],
+  bucket: Int,
+  end: Int,
+  long: [List<Entry>],
+  indexes: [Size],
+) -> Bool {
+  (every run in long { run.size > 0 and is_run(names, run) })
+    and (every run in long {
+      every entry in run {
+        entry.index < end and is_in_bucket(names, splitters, bucket, entry.index)
+      }
+    })
+    and (every j in 0..long.size {
+      every i in 0..j { are_apart(long[i], long[j]) }
+    })
+    and (every run in long {
+      every entry in run {
+        every index in indexes { entry.index != index }
+      }
+    })
+    and (every index in indexes {
+      index < end and is_in_bucket(names, splitters, bucket, index)
+    })
+    and every j in 0..indexes.size {
+      every i in 0..j {
+        indexes[i] < indexes[j] or precedes(names, indexes[i], indexes[j])
+      }
+    }
+}
+
+proof fn long_piece_is_gathered(
+  names: [[u8]],
+  splitters: [Entry],
+  bucket: Int,
+  start: Int,
+  end: Int,
+  long: [List<Entry>],
+  indexes: [Size],
+  piece: Piece,
+  run: [Entry],
+) {
+  require are_gathered(names, splitters, bucket, start, long, indexes),
+    piece.is_part_of(names, splitters, bucket, start, end)
+  require run.size == piece.size(),
+    run.size > 0,
+    is_run(names, run),
+    every at in 0..run.size { run[at].index == piece.index_at(at) }
+  claim are_gathered(names, splitters, bucket, end, long + [run], indexes)
+
+  prove every entry in run {
+    start <= entry.index < end and is_in_bucket(names, splitters, bucket, entry.index)
+  }
+}
+
+// Whether the indexes are those from before, and then the first `count` of the piece's.
+spec fn is_extended(before: [Size], piece: Piece, count: Int, indexes: [Size]) -> Bool {
+  indexes.size == before.size + count and every at in 0..indexes.size {
+    indexes[at] == if at < before.size { before[at] } else { piece.index_at(at - before.size) }
+  }
+}
+
+proof fn short_piece_is_gathered(
+  names: [[u8]],
+  splitters: [Entry],
+  bucket: Int,
+  start: Int,
+  end: Int,
+  long: [List<Entry>],
+  before: [Size],
+  piece: Piece,
+  indexes: [Size],
+) {
+  require are_gathered(names, splitters, bucket, start, long, before),
+    piece.is_part_of(names, splitters, bucket, start, end)
+  require is_extended(before, piece, piece.size(), indexes)
+  claim are_gathered(names, splitters, bucket, end, long, indexes)
+}
+
+spec fn are_names_at(names: [[u8]], indexes: [Size], found: [[u8]]) -> Bool {
+  found.size == indexes.size
+    and every at in 0..indexes.size { indexes[at] < names.size and found[at] == names[indexes[at]] }
+}
+
+proof fn bucket_has_stem(
+  names: [[u8]],
+  splitters: [Entry],
+  bucket: Int,
+  skip: Int,
+  indexes: [Size],
+  found: [[u8]],
+) {
+  require are_marks(names, splitters), are_names_at(names, indexes, found), bucket >= 0
+  require every index in indexes { is_in_bucket(names, splitters, bucket, index) }
+  require skip == if bucket < splitters.size { splitters[bucket].key / 512 } else { 0 }
+  claim share_a_stem(found, skip)
+
+  if bucket < splitters.size {
+    low = runs.name_or_empty(names, index_before(splitters, bucket))
+    prove runs.has_base(names, low, splitters[bucket])
+    prove every at in 0..found.size { skip <= shared_size(low, found[at]) } by {
+      prove is_in_bucket(names, splitters, bucket, indexes[at])
+      order.keys_decide(low, names[splitters[bucket].index], found[at])
+    }
+
+    prove every i in 0..found.size {
+      every j in 0..found.size { skip <= shared_size(found[i], found[j]) }
+    } by {
+      order.shared_with_both(low, found[i], found[j])
+    }
+  }
+}
+
+proof fn rest_is_a_run(
+  names: [[u8]],
+  splitters: [Entry],
+  bucket: Int,
+  end: Int,
+  long: [List<Entry>],
+  indexes: [Size],
+  found: [[u8]],
+  local: [Entry],
+  rest: [Entry],
+) {
+  require are_gathered(names, splitters, bucket, end, long, indexes),
+    are_names_at(names, indexes, found)
+  require is_run(found, local), rest.size == local.size
+  require every at in 0..rest.size {
+    rest[at].key == local[at].key and rest[at].index == indexes[local[at].index]
+  }
+
+  claim is_run(names, rest) and every run in long { are_apart(run, rest) }
+  claim every entry in rest { is_in_bucket(names, splitters, bucket, entry.index) }
+
+  prove every at in 0..rest.size { follows(names, index_before(rest, at), rest[at]) } by {
+    prove follows(found, index_before(local, at), local[at])
+  }
+}
