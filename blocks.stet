@@ -14,6 +14,9 @@ import ./runs { Entry, are_marks, is_rank, is_run }
 // A size that `block_size_for` can give, for any list that memory could hold.
 pub type BlockSize = Int where 0 < it <= 1 << 30
 
+// With fewer blocks and buckets than this, the table of cuts fits in a List.
+pub const most_blocks = 1 << 24
+
 // An entry in 32 bits: its key, and below that its index in its block. With blocks of the usual
 // size, that leaves room for about 500 shared bytes. A key that doesn't fit is stored as all ones.
 type Packing { index_bits: Int where 0 <= it <= 30 }
@@ -57,6 +60,7 @@ pub fn sort<T: Any>(
 ) -> Blocks {
   spec job = Job { names: names_of(items, name_of), splitters, size, packing: packing_for(size) }
   require items.size > 0
+  proved require items.size.ceil_div(size) < most_blocks, splitters.size + 1 < most_blocks
   proved require are_marks(names_of(items, name_of), splitters)
   claim result.is_cut(names_of(items, name_of), splitters)
 

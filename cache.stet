@@ -45,6 +45,8 @@ pub simd fn Cache.load(edit self, names: [[u8]], skip: Size) {
   require names.size <= max_names
   proved require every name in names { skip <= name.size }
   claim @forms == forms_of(names, skip)
+  claim never panics
+  claim terminates
 
   simd512.enable()
   var longest = skip

@@ -38,6 +38,8 @@ pub fn sort(cache: Cache, count: Size) -> List<Slot> {
   proved require count == cache.forms.size
   claim result.size == count and is_start(cache.forms, result[0])
   claim every at in 1..count { is_linked(cache.forms, result, at) }
+  claim never panics
+  claim terminates
 
   // Lanes that are past the end keep stepping, so they get empty runs to read and room to write.
   room = (steps_for(count) * (lane_count + 1)) + 1

@@ -51,9 +51,14 @@ const sample_stride = 16
 
 // The table of cuts has four bytes for each pair of a block and a bucket. Blocks grow for very long
 // lists, to keep that to a third of a byte for each name.
-pub fn block_size_for(count: Size) -> BlockSize { max(usual_block_size, 2 * count.isqrt()) }
+pub fn block_size_for(count: Size) -> BlockSize {
+  claim if count <= 1 << 48 { count.ceil_div(result) < blocks.most_blocks }
+
+  max(usual_block_size, 2 * count.isqrt())
+}
 
 pub fn sort<T: Any>(items: [T], name_of: pure fn(T) -> [u8], block_size: BlockSize) -> List<Place> {
+  proved require items.size.ceil_div(block_size) < blocks.most_blocks
   claim is_sorted(names_of(items, name_of), result)
 
   if items.size <= blocks_per_bucket * block_size {
@@ -77,6 +82,7 @@ fn sort_blocks<T: Any>(
   block_size: BlockSize,
 ) -> (List<Entry>, Blocks) {
   require items.size > 0
+  proved require items.size.ceil_div(block_size) < blocks.most_blocks
   claim are_marks(names_of(items, name_of), result.0)
     and result.1.is_cut(names_of(items, name_of), result.0)
 
@@ -92,6 +98,8 @@ fn sort_blocks<T: Any>(
 }
 
 fn count_buckets(count: Size, block_size: BlockSize) -> Size {
+  claim result <= count.ceil_div(block_size) and (result > 0) == (count > 0)
+
   count.ceil_div(blocks_per_bucket * block_size)
 }
 
@@ -131,7 +139,7 @@ fn choose_splitters<T: Any>(
 ) -> List<Entry> {
   require picks.size > 0, bucket_count > 0
   proved require are_picks(picks, items.size)
-  claim are_marks(names_of(items, name_of), result)
+  claim result.size == bucket_count - 1 and are_marks(names_of(items, name_of), result)
 
   names = picks.map(index => name_of(items[index]))
   sample = sort_group(names)
@@ -154,7 +162,7 @@ fn run_of<T: Any>(items: [T], name_of: pure fn(T) -> [u8], indexes: [Size]) -> L
   spec names = names_of(items, name_of)
   proved require every index in indexes { index < items.size }
   proved require every at in 1..indexes.size { not precedes(names, indexes[at], indexes[at - 1]) }
-  claim are_marks(names, result)
+  claim result.size == indexes.size and are_marks(names, result)
 
   List.filled_by(indexes.size, at => {
     name = name_of(items[indexes[at]])

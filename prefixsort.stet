@@ -10,7 +10,13 @@ import ./passes
 pub data Place { index: Size, shared: Size }
 
 // Returns a Place for each name, in bytewise order. Equal names keep the order that they came in.
-pub fn sort(names: [Str]) -> List<Place> { sort_by(names, name => name.bytes) }
+pub fn sort(names: [Str]) -> List<Place> {
+  // No guard can fail. Each recursion leaves out at least a quarter of its names or runs.
+  claim never panics except ["deep recursion"]
+  claim terminates
+
+  sort_by(names, name => name.bytes)
+}
 
 // Like `sort`, for items of any type. `name_of` lends an item's name, which can be any bytes.
 pub fn sort_by<T: Any>(items: [T], name_of: pure fn(T) -> [u8]) -> List<Place> {
