@@ -52,7 +52,7 @@ pub type Blocks {
 }
   claim @is_shaped()
 
-pub fn sort<T: Any>(
+internal fn sort<T: Any>(
   items: [T],
   name_of: pure fn(T) -> [u8],
   size: BlockSize,
@@ -244,7 +244,7 @@ pub fn Blocks.sample(self, stride: Size) -> List<Size> {
 // What one block has for one bucket. `start` is the block's position in the input.
 pub type Piece { start: Size, packing: Packing, entries: [u32] }
 
-pub inline fn Blocks.piece(self, block: Int, bucket: Int) -> Piece {
+internal inline fn Blocks.piece(self, block: Int, bucket: Int) -> Piece {
   proved require 0 <= block < @count, 0 <= bucket < @bucket_count
   claim @is_piece_at(block, bucket, result)
 
@@ -269,7 +269,7 @@ pub inline fn Piece.index(self, at: Int) -> Size {
   @start + @packing.index(@entries[at])
 }
 
-pub simd fn Piece.run<T: Any>(self, items: [T], name_of: pure fn(T) -> [u8]) -> List<Entry> {
+internal simd fn Piece.run<T: Any>(self, items: [T], name_of: pure fn(T) -> [u8]) -> List<Entry> {
   spec names = names_of(items, name_of)
   require @size() > 0
   proved require @is_sorted(names)

@@ -41,7 +41,7 @@ pub inline fn Cache.line(self, plane: u32, index: u32) -> u32 {
 }
 
 // Replaces the cached names, and leaves out the first `skip` bytes of each.
-pub simd fn Cache.load(edit self, names: [[u8]], skip: Size) {
+internal simd fn Cache.load(edit self, names: [[u8]], skip: Size) {
   require names.size <= max_names
   proved require every name in names { skip <= name.size }
   claim @forms == forms_of(names, skip)

@@ -31,7 +31,7 @@ pub fn sort(names: [[u8]], edit cache: Cache) -> List<Entry> {
 }
 
 // The same, for names that are known to begin with the same `skip` bytes.
-pub fn sort_after(names: [[u8]], skip: Size, edit cache: Cache) -> List<Entry> {
+internal fn sort_after(names: [[u8]], skip: Size, edit cache: Cache) -> List<Entry> {
   proved require share_a_stem(names, skip)
   claim result.size == names.size and is_run(names, result)
   decreases (names.size, 3)

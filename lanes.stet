@@ -33,7 +33,7 @@ type Pairs { left: [u32], right: [u32], merged: List<u32> }
 type Heads { a: Row, b: Row, a_at: Row, b_at: Row }
 
 // Returns a single run of the cache's names, of which there are `count`.
-pub fn sort(cache: Cache, count: Size) -> List<Slot> {
+internal fn sort(cache: Cache, count: Size) -> List<Slot> {
   require count > 0
   proved require count == cache.forms.size
   claim result.size == count and is_start(cache.forms, result[0])

@@ -57,7 +57,11 @@ pub fn block_size_for(count: Size) -> BlockSize {
   max(usual_block_size, 2 * count.isqrt())
 }
 
-pub fn sort<T: Any>(items: [T], name_of: pure fn(T) -> [u8], block_size: BlockSize) -> List<Place> {
+internal fn sort<T: Any>(
+  items: [T],
+  name_of: pure fn(T) -> [u8],
+  block_size: BlockSize,
+) -> List<Place> {
   proved require items.size.ceil_div(block_size) < blocks.most_blocks
   claim is_sorted(names_of(items, name_of), result)
 

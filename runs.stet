@@ -39,7 +39,7 @@ pub fn sort(names: [[u8]]) -> List<Entry> {
 
 // Merges runs that lie end to end, where run k is `entries[bounds[k]..bounds[k + 1]]` and none is
 // empty.
-pub fn merge_all(names: [[u8]], take entries: List<Entry>, bounds: [Int]) -> List<Entry> {
+internal fn merge_all(names: [[u8]], take entries: List<Entry>, bounds: [Int]) -> List<Entry> {
   proved require bounds.size > 0, bounds[0] == 0, bounds[bounds.size - 1] == entries.size
   proved require are_runs(names, entries, bounds)
   claim result.size == (old entries).size and is_run(names, result)
@@ -51,7 +51,7 @@ pub fn merge_all(names: [[u8]], take entries: List<Entry>, bounds: [Int]) -> Lis
 
 // Merges a few runs of any sizes but zero. The two shortest go first each time, so that a long run
 // is copied as seldom as it can be.
-pub simd fn merge_uneven<T: Any>(
+internal simd fn merge_uneven<T: Any>(
   items: [T],
   name_of: pure fn(T) -> [u8],
   take runs: List<List<Entry>>,
@@ -119,7 +119,7 @@ simd fn merge_halves(names: [[u8]], bounds: [Int], edit spare: [Entry], edit mer
 }
 
 // Returns how many entries of `run` go before each entry of `marks`, which is a run too.
-pub simd fn ranks<T: Any>(
+internal simd fn ranks<T: Any>(
   items: [T],
   name_of: pure fn(T) -> [u8],
   run: [Entry],

@@ -80,7 +80,7 @@ pub inline fn with_index_of(slot: Slot, other: Slot) -> Slot {
 
 // Compares each lane's two names from their start. Only the slots' indexes are read. Afterward
 // the smaller slot goes first, and each has the other name as its base.
-pub simd fn compare(cache: Cache, edit a: Row, edit b: Row) {
+internal simd fn compare(cache: Cache, edit a: Row, edit b: Row) {
   proved require every k in 0..lane_count {
     index_in(a[k]) < cache.forms.size and index_in(b[k]) < cache.forms.size
   }
@@ -102,7 +102,7 @@ pub simd fn compare(cache: Cache, edit a: Row, edit b: Row) {
 // The ties are gathered into a mask and then taken one after another, so that no branch depends on
 // one lane, and their reads overlap. Each pass looks at just the line that has the next unknown
 // byte. If that whole line matches, the keys tie again at its last byte, and there's another pass.
-pub inline fn break_ties(cache: Cache, edit a: Row, edit b: Row) {
+internal inline fn break_ties(cache: Cache, edit a: Row, edit b: Row) {
   proved require every k in 0..lane_count {
     is_safe(cache.forms, a[k]) and is_safe(cache.forms, b[k])
   }
