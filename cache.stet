@@ -10,6 +10,8 @@
 
 part proofs/cache
 
+must only panic explicitly
+
 import cpu/simd512
 
 pub const line_size = 64

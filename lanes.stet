@@ -10,6 +10,8 @@
 
 part proofs/lanes
 
+must only panic explicitly
+
 import masks
 import cpu/simd
 import cpu/simd512

@@ -9,6 +9,8 @@
 
 part proofs/slots
 
+must only panic explicitly
+
 import masks
 import cpu/simd512
 import ./cache { Cache, cached_byte, is_form, is_line_of, line_size, reach }
