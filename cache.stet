@@ -21,6 +21,8 @@ const half_line = line_size / 2
 pub const reach = 254
 pub const max_names = 1 << 16
 
+pub const plane_count = reach / line_size + 1
+
 // How many names ahead their text is prefetched.
 const lookahead = 24
 
@@ -37,7 +39,7 @@ pub fn Cache.new() -> Cache { Cache {} }
 
 // Returns where a name's line begins in `bytes`. A plane's first line is spare.
 pub inline fn Cache.line(self, plane: u32, index: u32) -> u32 {
-  require plane <= reach / line_size, index < max_names
+  require plane < plane_count, index < max_names
 
   plane * @plane_size + (index + 1) * line_size
 }

@@ -539,8 +539,10 @@ inline fn left_positions(
     is_narrowed(cache.forms, from, sum[k], (old low)[k], (old span)[k], result[k], 0)
   }
 
-  spec var longest = Int(u32.max_value())
-  while slots.lanes_where(k => span[k] > 0) != 0 {
+  var longest = u32(0)
+  for k in 0..lane_count { longest = max(longest, span[k]) }
+
+  while longest > 0 {
     invariant every k in 0..lane_count {
       span[k] <= longest
         and is_narrowed(cache.forms, from, sum[k], (old low)[k], (old span)[k], low[k], span[k])
@@ -573,7 +575,7 @@ inline fn left_positions(
       span[k] = (if is_taken { span[k] - 1 } else { span[k] }) / 2
     }
 
-    spec longest /= 2
+    longest /= 2
   }
 
   low

@@ -13,7 +13,7 @@ must only panic explicitly
 
 import masks
 import cpu/simd512
-import ./cache { Cache, cached_byte, is_form, is_line_of, line_size, reach }
+import ./cache { Cache, cached_byte, is_form, is_line_of, line_size, plane_count, reach }
 import ./order { precedes, shared_size }
 
 pub type Slot = u32
@@ -114,18 +114,15 @@ internal inline fn break_ties(cache: Cache, edit a: Row, edit b: Row) {
   }
 
   bytes = cache.bytes[..]
-  spec var passes = 0
   proof cache.has_forms()
-  loop {
+  for pass in 0..plane_count {
     invariant every k in 0..lane_count {
       is_moved_on(cache.forms, (old a)[k], (old b)[k], a[k], b[k])
     }
 
-    invariant passes <= 4 and every k in 0..lane_count {
-      if is_tie(a[k], b[k]) { plane_of(a[k]) >= passes }
+    invariant every k in 0..lane_count {
+      if is_tie(a[k], b[k]) { plane_of(a[k]) >= pass }
     }
-
-    decreases 4 - passes
 
     spec (a_was, b_was) = (a, b)
     var gaps = [u32(0); lane_count]
@@ -199,7 +196,7 @@ internal inline fn break_ties(cache: Cache, edit a: Row, edit b: Row) {
       invariant every i in k..lane_count { a[i] == a_was[i] and b[i] == b_was[i] }
       invariant every i in 0..k { is_moved_on(cache.forms, (old a)[i], (old b)[i], a[i], b[i]) }
       invariant every i in 0..k {
-        if is_tie(a[i], b[i]) { plane_of(a[i]) > passes and furthest >= line_size - 1 }
+        if is_tie(a[i], b[i]) { plane_of(a[i]) > pass and furthest >= line_size - 1 }
       }
 
       proof if is_tie(a[k], b[k]) {
@@ -223,7 +220,6 @@ internal inline fn break_ties(cache: Cache, edit a: Row, edit b: Row) {
     }
 
     if furthest < line_size - 1 { return }
-    spec passes += 1
   }
 }
 
