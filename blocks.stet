@@ -120,7 +120,6 @@ fn sort_batch<T: Any>(
       edit packed,
       edit row,
     )
-    prove job.is_block_in(start, entries, cuts, k)
     prove every block in 0..k { job.is_block_in(start, entries, cuts, block) } by {
       job.block_is_kept(start, entries_before, cuts_before, entries, cuts, block, k)
     }
@@ -191,15 +190,11 @@ pub fn Blocks.bucket_bounds(self) -> List<Int> {
 
     proof @has_row(block)
     for k, cut in @cuts.chunk(block, @bucket_count + 1) {
-      invariant bounds.size == @bucket_count + 1
       invariant every i in 0..bounds.size {
         bounds[i] == @total(i, if i < k { block + 1 } else { block })
       }
 
-      proof {
-        unfold @total(k, block + 1)
-        @totals_rise(k, k, block + 1)
-      }
+      proof { @totals_rise(k, k, block + 1) }
 
       bounds[k] += cut
     }

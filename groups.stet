@@ -75,14 +75,10 @@ simd fn skip_for(names: [[u8]]) -> Size {
   first = names.first() else return 0
   var skip = first.size
   for index, name in names {
-    invariant skip <= first.size and every at in 0..index { skip <= shared_size(first, names[at]) }
-
     prefetch(names, index + lookahead)
     skip = shared_prefix(first[..skip], name)
     if skip < cache.line_size / 2 { return 0 }
   }
-
-  prove share_a_stem(names, skip) by { stem_of_first(names, skip) }
 
   skip
 }
@@ -119,18 +115,14 @@ fn sort_in_parts(names: [[u8]], skip: Size, edit cache: Cache, part_size: Size) 
 
   var entries = List<Entry>(), bounds: List<Int> = [0]
   while entries.size < names.size {
-    invariant bounds.size > 0
-      and bounds[0] == 0
-      and bounds[bounds.size - 1] == entries.size <= names.size
+    // Each part so far is a run of its own.
     invariant are_runs(names, entries, bounds)
     decreases names.size - entries.size
 
     start = entries.size
     piece = names[start..min(start + part_size, names.size)]
     run = sort_in_lanes(piece, skip, edit cache)
-    spec before = entries
     entries.append(run.map(entry => Entry { ..entry, index: start + entry.index }))
-    proof part_is_added(names, before, bounds, run, entries)
     bounds.push(entries.size)
   }
 

@@ -17,8 +17,8 @@ import cpu/simd
 import cpu/simd512
 import ./cache { Cache }
 import ./level {
-  Level, are_settled, is_written, opened_beside, are_runs, is_bound, is_in_a_run, is_linked,
-  is_rising, is_start,
+  Level, are_runs, are_settled, is_in_a_run, is_linked, is_rising, is_start, is_written,
+  opened_beside,
 }
 import ./order { precedes }
 import ./slots { Row, Slot, index_in, is_safe, lane_count, run_start }
@@ -51,15 +51,9 @@ internal fn sort(cache: Cache, count: Size) -> List<Slot> {
     invariant from.size == room and to.size == room and are_runs(cache.forms, from, bounds)
     decreases bounds.size
 
-    spec unpadded = from
     from[count..].fill(run_start)
-    proof padding_is_ignored(cache.forms, unpadded, from, bounds)
     bounds = merge_level(cache, from, bounds, edit to)
     swap(edit from, edit to)
-  }
-
-  prove every at in 0..count {
-    is_in_a_run(cache.forms, from, bounds, at) and is_bound(bounds, at) == (at == 0)
   }
 
   from.truncate(count)
@@ -139,7 +133,6 @@ simd fn merge_level(cache: Cache, from: [Slot], bounds: [u32], edit to: [Slot]) 
 
   total = Int(pairs.merged[count])
   steps = steps_for(total)
-  prove are_pairs_of(level, pairs)
   heads = first_heads(cache, from, pairs, steps, proof_only(bounds))
   merge(cache, from, heads, edit to[..steps * lane_count], proof_only(bounds))
 
@@ -176,7 +169,9 @@ simd fn merge(
   var a = heads.a, b = heads.b, a_at = heads.a_at, b_at = heads.b_at
   var rows = [[Slot(0); lane_count]; tile]
   for step in 0..steps {
+    // Each lane has the heads that the single merge would have at that point of the output.
     invariant are_lanes(level, steps, step, a, b, a_at, b_at)
+
     invariant every k in 0..lane_count {
       every r in 0..step % tile {
         is_right(level, part_start(k, steps) + step - step % tile + r, rows[r][k])
@@ -203,14 +198,7 @@ simd fn merge(
     if step % tile == tile - 1 { write_rows(rows, steps, step + 1 - tile, edit to) }
   }
 
-  prove every at in 0..level.total() { level.is_output(at, to[at]) } by {
-    part_of(at, steps)
-    prove is_right(
-      level,
-      part_start(at / steps, steps) + at % steps,
-      slot_in(to, at / steps, steps, at % steps),
-    )
-  }
+  prove every at in 0..level.total() { level.is_output(at, to[at]) } by { part_of(at, steps) }
 }
 
 // Returns the slot that each lane writes next, and moves its heads on.
@@ -249,7 +237,6 @@ inline fn take_step(
   slots.break_ties(cache, edit a, edit b)
   spec settled_a = a
   spec settled_b = b
-  prove every k in 0..lane_count { are_settled(cache.forms, (old a)[k], (old b)[k], a[k], b[k]) }
 
   // The loser is kept in `b`, whichever stream it's from, so that only `a` has to be read.
   for k in 0..lane_count {
@@ -281,16 +268,6 @@ inline fn take_step(
       and is_right(level, part_start(k, steps) + step, row[k])
   } by {
     at = part_start(k, steps) + step
-    prove is_lane_at(
-      level,
-      part_start(k, steps),
-      step,
-      (old a)[k],
-      (old b)[k],
-      (old a_at)[k],
-      (old b_at)[k],
-    )
-    prove a[k] == level.slot(a_at[k])
     if at < level.total() {
       level.lane_steps(
         at,
@@ -315,8 +292,6 @@ simd fn write_rows(rows: [Row; tile], steps: Size, start: Size, edit to: [Slot])
 
   simd512.enable()
   for part in 0..lane_count / tile {
-    invariant are_columns_written(rows, steps, start, old to, to, part * tile)
-
     var square: Tile = [[0; tile]; tile]
     for r in 0..tile {
       invariant every i in 0..r {
@@ -328,8 +303,6 @@ simd fn write_rows(rows: [Row; tile], steps: Size, start: Size, edit to: [Slot])
 
     columns = transposed(square)
     for r in 0..tile {
-      invariant are_columns_written(rows, steps, start, old to, to, part * tile + r)
-
       spec before = to
       edit column = to[(part * tile + r) * steps + start..][..tile]
       for k in 0..tile { column[k] = columns[r][k] }
@@ -355,15 +328,7 @@ inline fn interleaved(square: Tile) -> Tile {
   half = tile / 2
   var out: Tile = [[0; tile]; tile]
   for r in 0..half {
-    invariant every i in 0..2 * r {
-      every k in 0..tile { out[i][k] == interleaved_at(square, i, k) }
-    }
-
     for side in 0..2 {
-      invariant every i in 0..2 * r + side {
-        every k in 0..tile { out[i][k] == interleaved_at(square, i, k) }
-      }
-
       for k in 0..tile {
         at = side * half + k / 2
         out[2 * r + side][k] = if k % 2 == 0 { square[r][at] } else { square[r + half][at] }
@@ -398,10 +363,6 @@ simd fn first_heads(
     starts[k] = u32(min(k * steps, Int(merged[merged.size - 1])))
   }
 
-  prove every k in 0..lane_count { starts[k] == min(part_start(k, steps), level.total()) } by {
-    unfold part_start(k, steps)
-  }
-
   // A lane's two positions have a known sum, so only the left one has to be searched for.
   pair = pairs_at(merged, starts)
   prove every k in 0..lane_count {
@@ -426,15 +387,6 @@ simd fn first_heads(
   var heads = Heads { a: a_at, b: a_at, a_at, b_at: a_at }
   var a_before = [u32(0); lane_count], b_before = [u32(0); lane_count]
   for k in 0..lane_count {
-    invariant heads.a_at == a_at
-    invariant every n in 0..k {
-      heads.b_at[n] == sum[n] - a_at[n]
-        and heads.a[n] == level.slot(a_at[n])
-        and heads.b[n] == level.slot(heads.b_at[n])
-        and a_before[n] == level.slot(max(a_at[n] - 1, 0))
-        and b_before[n] == level.slot(heads.b_at[n] - 1)
-    }
-
     heads.b_at[k] = sum[k] - a_at[k]
     (i, j) = (Int(a_at[k]), Int(heads.b_at[k]))
     (heads.a[k], heads.b[k]) = (from[i], from[j])
@@ -463,19 +415,7 @@ simd fn first_heads(
   slots.compare(cache, edit last, edit other)
   spec found = heads
   for k, p in pair {
-    invariant heads.a_at == found.a_at and heads.b_at == found.b_at
     invariant every n in k..lane_count { heads.a[n] == found.a[n] and heads.b[n] == found.b[n] }
-    invariant every n in 0..k {
-      is_lane_at(
-        level,
-        part_start(n, steps),
-        0,
-        heads.a[n],
-        heads.b[n],
-        heads.a_at[n],
-        heads.b_at[n],
-      )
-    }
 
     has_begun = starts[k] > merged[p]
     if has_begun & is_a_last[k] & (heads.b_at[k] < right[p + 1]) { heads.b[k] = other[k] }
@@ -508,10 +448,6 @@ inline fn pairs_at(merged: [u32], positions: Row) -> [Int; lane_count] {
 
     half = span / 2
     for k in 0..lane_count {
-      invariant every i in 0..lane_count {
-        is_within(merged, pair[i], if i < k { span - half } else { span }, positions[i])
-      }
-
       pair[k] += half * Int(merged[pair[k] + half] <= positions[k])
     }
 
@@ -552,24 +488,12 @@ inline fn left_positions(
 
     var a = [Slot(0); lane_count], b = [Slot(0); lane_count]
     for k in 0..lane_count {
-      invariant every i in 0..k {
-        a[i] == from[low[i] + span[i] / 2] and b[i] == from[sum[i] - (low[i] + span[i] / 2) - 1]
-      }
-
       middle = low[k] + span[k] / 2
       (a[k], b[k]) = (from[Int(middle)], from[Int(sum[k] - middle - 1)])
     }
 
     slots.compare(cache, edit a, edit b)
-    spec low_was = low
-    spec span_was = span
     for k in 0..lane_count {
-      invariant every i in k..lane_count { low[i] == low_was[i] and span[i] == span_was[i] }
-      invariant every i in 0..k {
-        span[i] <= longest / 2
-          and is_narrowed(cache.forms, from, sum[i], (old low)[i], (old span)[i], low[i], span[i])
-      }
-
       is_taken = (span[k] > 0) & (a[k] < b[k])
       low[k] += if is_taken { span[k] / 2 + 1 } else { 0 }
       span[k] = (if is_taken { span[k] - 1 } else { span[k] }) / 2

@@ -170,18 +170,11 @@ pub proof fn Level.has_shape(self) {
   claim are_forms(@forms) and @forms.size < @from.size and @bounds.size > 2 and is_rising(@bounds)
   claim @left(0) == 0 and @right(@pair_count()) == @forms.size
   claim 0 < @left(@pair_count()) <= @right(0) < @forms.size
-
-  unfold @is_valid()
 }
 
 pub proof fn Level.slots_are_safe(self) {
   require @is_valid()
   claim every at in 0..@from.size { is_safe(@forms, @from[at]) }
-
-  unfold @is_valid()
-  prove every at in 0..@forms.size { is_safe(@forms, @from[at]) } by {
-    prove is_in_a_run(@forms, @from, @bounds, at)
-  }
 }
 
 proof fn Level.at_position(self, at: Int) {
@@ -197,10 +190,6 @@ proof fn Level.at_position(self, at: Int) {
   } else {
     follows(@forms, @index(at - 1), @slot(at)) and @left_pair(at - 1) == run
   }
-
-  unfold @is_valid()
-  prove at == @forms.size or is_in_a_run(@forms, @from, @bounds, at)
-  prove is_bound(@bounds, at) == (at == @left(run))
 }
 
 proof fn Level.in_order(self, p: Int, q: Int) {
@@ -209,19 +198,12 @@ proof fn Level.in_order(self, p: Int, q: Int) {
   claim if p < q and @left_pair(p) == @left_pair(q) { precedes(@forms, @index(p), @index(q)) }
   decreases q
 
-  if p < q {
-    @in_order(p, q - 1)
-    @at_position(q)
-  }
+  if p < q { @in_order(p, q - 1) }
 }
 
 proof fn Level.names_differ(self, p: Int, q: Int) {
   require @is_valid(), 0 <= p < q < @forms.size
   claim @index(p) != @index(q) and @index(p) < @forms.size and @index(q) < @forms.size
-
-  unfold @is_valid()
-  @at_position(p)
-  @at_position(q)
 }
 
 spec fn Level.is_in_streams(self, i: Int, j: Int) -> Bool {
@@ -234,10 +216,6 @@ proof fn Level.pairs_of(self, i: Int, j: Int) {
     and (@left_pair(i) == @pair_count()) == (i == @left(@pair_count()))
   claim 0 <= @right_pair(j) <= @pair_count()
     and (@right_pair(j) == @pair_count()) == (j == @forms.size)
-
-  @has_shape()
-  @at_position(i)
-  @at_position(j)
 }
 
 proof fn Level.stays_first(self, i: Int, j: Int, earlier: Int, later: Int) {
@@ -268,21 +246,10 @@ proof fn Level.at_step(self, step: Int) {
   decreases step
 
   @has_shape()
-  unfold @left_at(step)
-  if step == 0 {
-    @at_position(0)
-    @at_position(@right(0))
-  } else {
+  if step > 0 {
     @at_step(step - 1)
     (i, j) = (@left_at(step - 1), @right_at(step - 1))
-    @pairs_of(i, j)
-    if @takes_left(step - 1) {
-      @at_position(i + 1)
-      if j > @right(0) { @stays_first(i + 1, j - 1, i, j - 1) }
-    } else {
-      @at_position(j + 1)
-      if i > 0 { @stays_first(i - 1, j, i - 1, j + 1) }
-    }
+    if @takes_left(step - 1) { @at_position(i + 1) } else { @at_position(j + 1) }
   }
 }
 
@@ -302,30 +269,13 @@ proof fn Level.writes(self, step: Int) {
     and @left(pair) <= i <= @left(pair + 1)
     and @right(pair) <= j <= @right(pair + 1)
   claim @merged(pair) <= step < @merged(pair + 1)
-
-  @has_shape()
-  @at_step(step)
-  unfold @left_at(step + 1)
-  @pairs_of(i, j)
-  @at_position(i)
-  @at_position(j)
-}
-
-pub proof fn Level.merged_rises(self, p: Int, q: Int) {
-  require @is_valid(), 0 <= p < q <= @pair_count()
-  claim @merged(p) < @merged(q) and @left(p) < @left(q) and @right(p) < @right(q)
-
-  @has_shape()
 }
 
 proof fn Level.pair_is(self, step: Int, pair: Int) {
   require @is_valid(), 0 <= pair < @pair_count(), @merged(pair) <= step < @merged(pair + 1)
   claim 0 <= step < @total() and @pair_at(step) == pair
 
-  @has_shape()
   @writes(step)
-  if @pair_at(step) + 1 < pair { @merged_rises(@pair_at(step) + 1, pair) }
-  if pair + 1 < @pair_at(step) { @merged_rises(pair + 1, @pair_at(step)) }
 }
 
 // So a lane that searches for a split finds where the single merge would be.
@@ -333,7 +283,6 @@ proof fn Level.split_is_unique(self, i: Int, j: Int) {
   require @is_valid(), @is_split(i, j)
   claim @left_at(i + j - @right(0)) == i
 
-  @has_shape()
   step = i + j - @right(0)
   @at_step(step)
   (other_i, other_j) = (@left_at(step), @right_at(step))
@@ -392,10 +341,8 @@ pub proof fn Level.lane_starts(self, pair: Int, i: Int, j: Int, a: Slot, b: Slot
   prove @right_pair(j) == if j == @right(pair + 1) { pair + 1 } else { pair }
   prove i == 0 or @left_pair(i - 1) == if i == @left(pair) { pair - 1 } else { pair }
   prove @right_pair(j - 1) == if j == @right(pair) { pair - 1 } else { pair }
-  prove @is_split(i, j)
   @split_is_unique(i, j)
   if step == @merged(pair) {
-    if pair > 0 { @pair_is(step - 1, pair - 1) }
     prove @are_heads(step, a, b, i, j)
   } else {
     @pair_is(step - 1, pair)
@@ -403,11 +350,7 @@ pub proof fn Level.lane_starts(self, pair: Int, i: Int, j: Int, a: Slot, b: Slot
     @at_step(step - 1)
     if i > @left(pair) and j > @right(pair) { @names_differ(i - 1, j - 1) }
     prove @source(step - 1) == last
-    if j > @right(pair) and i < @left(pair + 1) { @names_differ(i, j - 1) }
-    prove @are_heads(step, a, b, i, j)
   }
-
-  unfold @is_lane(step, a, b, i, j)
 }
 
 // What a lane does to its heads before it compares them.
@@ -457,13 +400,9 @@ proof fn Level.heads_decide(
 
   claim if p == q { index_in(b) == @index(j) and follows(@forms, @index(i), b) } else { b == b_was }
 
-  @has_shape()
   if p == q {
     base: [u8] = if p == last { @forms[@index(@source(step - 1))] } else { [] }
     slots.slots_decide(@forms, base, opened_beside(a_was, b_was), opened_beside(b_was, a_was), a, b)
-    prove a < b
-    prove slot == a_was
-    prove cache.is_form(@forms[@index(j)])
   }
 }
 
@@ -506,14 +445,10 @@ pub proof fn Level.lane_steps(
 
   if @takes_left(step) {
     @heads_decide(step, i, p, j, q, left_was, right_was, left, right, slot)
-    prove @are_heads(step + 1, @slot(i + 1), right, i + 1, j)
   } else {
     @heads_decide(step, j, q, i, p, right_was, left_was, right, left, slot)
     prove @are_heads(step + 1, left, @slot(j + 1), i, j + 1)
   }
-
-  unfold @is_output(step, slot)
-  unfold @is_lane(step + 1, @slot(won_at + 1), max(a, b), won_at + 1, lost_at)
 }
 
 proof fn Level.heads_advance(self, step: Int, later: Int) {
@@ -521,10 +456,7 @@ proof fn Level.heads_advance(self, step: Int, later: Int) {
   claim @left_at(step) <= @left_at(later) and @right_at(step) <= @right_at(later)
   decreases later
 
-  if step < later {
-    @heads_advance(step, later - 1)
-    unfold @left_at(later)
-  }
+  if step < later { @heads_advance(step, later - 1) }
 }
 
 // Where the name at a place in the output comes from. An unpaired run goes after the pairs.
@@ -549,19 +481,10 @@ proof fn Level.outputs_differ(self, to: [Slot], i: Int, j: Int) {
   require @is_valid(), @is_written_to(to), 0 <= i < j < @forms.size
   claim index_in(to[i]) != index_in(to[j])
 
-  @has_shape()
-  if i < @total() {
-    @writes(i)
-    unfold @is_output(i, to[i])
-  }
+  if i < @total() { @writes(i) }
 
-  if j < @total() {
-    @writes(j)
-    @heads_advance(i + 1, j)
-    unfold @is_output(j, to[j])
-  }
+  if j < @total() { @heads_advance(i + 1, j) }
 
-  prove index_in(to[i]) == @index(@origin(i)) and index_in(to[j]) == @index(@origin(j))
   @names_differ(min(@origin(i), @origin(j)), max(@origin(i), @origin(j)))
 }
 
@@ -573,25 +496,7 @@ proof fn Level.output_is_in_a_run(self, to: [Slot], bounds: [u32], at: Int) {
     0 <= at < @forms.size
   claim is_in_a_run(@forms, to, bounds, at)
 
-  @has_shape()
-  if at < @total() {
-    @writes(at)
-    pair = @pair_at(at)
-    prove bounds[pair] <= at < bounds[pair + 1]
-    prove is_bound(bounds, at) == (at == @merged(pair))
-    unfold @is_output(at, to[at])
-    if at > @merged(pair) {
-      @pair_is(at - 1, pair)
-      unfold @is_output(at - 1, to[at - 1])
-    } else {
-      if pair > 0 { @pair_is(at - 1, pair - 1) }
-    }
-  } else {
-    @at_position(@origin(at))
-    prove @left_pair(@origin(at)) == @pair_count()
-    prove bounds[@pair_count()] == @total()
-    prove is_bound(bounds, at) == (at == @total())
-  }
+  if at < @total() { @writes(at) }
 }
 
 // What the single merge writes is the next level's runs.
@@ -599,8 +504,6 @@ pub proof fn Level.gives_runs(self, to: [Slot], bounds: [u32]) {
   require @is_valid(), @is_written_to(to), @are_new_bounds(bounds)
   claim are_runs(@forms, to, bounds)
 
-  @has_shape()
-  prove is_rising(bounds)
   prove every at in 0..@forms.size { is_in_a_run(@forms, to, bounds, at) } by {
     @output_is_in_a_run(to, bounds, at)
   }

@@ -51,9 +51,6 @@ pub proof fn first_difference_decides(a: [u8], b: [u8]) {
   claim a.less(b) == (byte_at(a, shared) < byte_at(b, shared))
   claim b.less(a) == (byte_at(b, shared) < byte_at(a, shared))
   claim (a == b) == (byte_at(a, shared) == byte_at(b, shared))
-
-  less_past(a, b, shared)
-  less_past(b, a, shared)
 }
 
 // Of two names that follow a base, the one with the greater key goes first, and the other's key is
@@ -73,15 +70,6 @@ pub proof fn keys_decide(base: [u8], a: [u8], b: [u8]) {
       shared_size(a, b) > shared
     }
   }
-
-  first_difference_decides(base, a)
-  first_difference_decides(base, b)
-  first_difference_decides(a, b)
-  prove shared_size(a, b) >= min(shared, shared_size(base, b))
-}
-
-pub proof fn shared_with_both(base: [u8], a: [u8], b: [u8]) {
-  claim shared_size(a, b) >= min(shared_size(base, a), shared_size(base, b))
 }
 
 // Leaving out bytes that two names share doesn't change their order.
@@ -89,12 +77,4 @@ pub proof fn stem_is_ignored(a: [u8], b: [u8], skip: Int) {
   require 0 <= skip <= shared_size(a, b)
   claim shared_size(a[skip..], b[skip..]) == shared_size(a, b) - skip
   claim a[skip..].less(b[skip..]) == a.less(b) and (a[skip..] == b[skip..]) == (a == b)
-
-  first_difference_decides(a, b)
-  first_difference_decides(a[skip..], b[skip..])
-  rest = shared_size(a[skip..], b[skip..])
-  prove skip + rest >= shared_size(a, b)
-  prove if skip + rest > shared_size(a, b) {
-    a[skip..][shared_size(a, b) - skip] == b[skip..][shared_size(a, b) - skip]
-  }
 }

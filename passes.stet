@@ -67,7 +67,6 @@ internal fn sort<T: Any>(
 
   if items.size <= blocks_per_bucket * block_size {
     names = items.map(item => name_of(item))
-    prove names == names_of(items, name_of)
     return sort_group(names).map(entry => place_of(entry))
   }
 
@@ -125,7 +124,6 @@ pub fn first_sample(count: Size, block_size: BlockSize) -> List<Size> {
   for k in 0..sample_count {
     invariant picks.size == k and are_picks(picks, count * k / sample_count)
 
-    proof shares_rise(count, k, k + 1, sample_count)
     picks.push(rng.between(share(count, k, sample_count), share(count, k + 1, sample_count) - 1))
   }
 
@@ -148,11 +146,6 @@ fn choose_splitters<T: Any>(
   names = picks.map(index => name_of(items[index]))
   sample = sort_group(names)
   proof runs.run_is_ordered(names, sample)
-  prove every k in 0..bucket_count - 1 {
-    picks.size * k / bucket_count <= picks.size * (k + 1) / bucket_count < picks.size
-  } by {
-    shares_rise(picks.size, k, k + 1, bucket_count)
-  }
 
   indexes = List.filled_by(
     bucket_count - 1,

@@ -22,14 +22,6 @@ pub fn sort_bytes(names: [List<u8>]) -> List<Place> {
   claim terminates
 
   places = prefixsort.sort_by(names, name => name[..])
-  proof neighbours_give_the_order(names, places)
   proof pigeonhole_in_range(places, place => place.index, 0, names.size)
   places
-}
-
-proof fn neighbours_give_the_order(names: [[u8]], places: [Place]) {
-  require every at in 1..places.size { precedes(names, places[at - 1].index, places[at].index) }
-  claim every j in 0..places.size {
-    every i in 0..j { precedes(names, places[i].index, places[j].index) }
-  }
 }

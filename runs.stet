@@ -136,7 +136,6 @@ internal simd fn ranks<T: Any>(
   proof run_is_ordered(names, run)
   for k, entry in marks {
     invariant counts.size == k and at <= run.size
-    invariant every i in 0..k { is_rank(names, run, marks[i].index, counts[i]) }
     invariant every i in 0..at { precedes(names, run[i].index, index_before(marks, k)) }
     invariant at == run.size
       or (head.index == run[at].index
@@ -145,8 +144,6 @@ internal simd fn ranks<T: Any>(
     var mark = entry
     spec var last = index_before(marks, k)
     while at < run.size and goes_first(items, name_of, edit head, edit mark, proof_only(last)) {
-      invariant at <= run.size and mark.index == entry.index and -1 <= last < names.size
-      invariant every i in 0..at { precedes(names, run[i].index, mark.index) }
       invariant at == run.size
         or (head.index == run[at].index
           and has_base(names, name_or_empty(names, last), head)
@@ -157,7 +154,6 @@ internal simd fn ranks<T: Any>(
       if at < run.size { head = run[at] }
     }
 
-    prove is_rank(names, run, entry.index, at)
     counts.push(at)
   }
 
@@ -190,10 +186,10 @@ inline fn goes_first<T: Any>(
     (old a).key == (old b).key and start == shared_length((old a).key) + 1
   }
 
+  // The rule for keys applies both ways round.
   proof {
     order.keys_decide(base, names[a.index], names[b.index])
     order.keys_decide(base, names[b.index], names[a.index])
-    order.first_difference_decides(names[a.index], names[b.index])
   }
 
   if a.key != b.key { return a.key > b.key }
@@ -231,7 +227,6 @@ inline fn merge<T: Any>(
     invariant follows(names, index_before(out, i + j), a)
       and follows(names, index_before(out, i + j), b)
     invariant every at in 0..i + j { follows(names, index_before(out, at), out[at]) }
-    invariant every at in 0..i + j { holds(left, out[at].index) or holds(right, out[at].index) }
     decreases out.size - i - j
 
     if goes_first(items, name_of, edit a, edit b, proof_only(index_before(out, i + j))) {

@@ -124,7 +124,6 @@ internal inline fn break_ties(cache: Cache, edit a: Row, edit b: Row) {
       if is_tie(a[k], b[k]) { plane_of(a[k]) >= pass }
     }
 
-    spec (a_was, b_was) = (a, b)
     var gaps = [u32(0); lane_count]
     for k in 0..lane_count {
       invariant every i in 0..k { (gaps[i] <= index_mask) == is_tie(a[i], b[i]) }
@@ -193,12 +192,6 @@ internal inline fn break_ties(cache: Cache, edit a: Row, edit b: Row) {
     }
 
     for k in 0..lane_count {
-      invariant every i in k..lane_count { a[i] == a_was[i] and b[i] == b_was[i] }
-      invariant every i in 0..k { is_moved_on(cache.forms, (old a)[i], (old b)[i], a[i], b[i]) }
-      invariant every i in 0..k {
-        if is_tie(a[i], b[i]) { plane_of(a[i]) > pass and furthest >= line_size - 1 }
-      }
-
       proof if is_tie(a[k], b[k]) {
         scan_moves_on(
           cache.forms,

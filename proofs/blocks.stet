@@ -54,18 +54,6 @@ proof fn ranks_rise(names: [[u8]], splitters: [Entry], run: [Entry], ranks: [Siz
   require is_rank(names, run, splitters[k - 1].index, ranks[k - 1]),
     is_rank(names, run, splitters[k].index, ranks[k])
   claim ranks[k - 1] <= ranks[k]
-
-  runs.marks_are_ordered(names, splitters, k - 1, k)
-  if ranks[k] < ranks[k - 1] {
-    prove precedes(names, run[ranks[k]].index, splitters[k - 1].index)
-  }
-}
-
-proof fn cuts_rise(row: [u32]) {
-  require every k in 1..row.size { row[k - 1] <= row[k] }
-  claim every j in 0..row.size {
-    every i in 0..=j { row[i] <= row[j] }
-  }
 }
 
 proof fn block_is_packed(
@@ -89,9 +77,6 @@ proof fn block_is_packed(
   }
 
   claim is_row(packing, packed, row) and is_block(names, splitters, packing, start, packed, row)
-
-  cuts_rise(row)
-  unfold is_block(names, splitters, packing, start, packed, row)
 }
 
 // A list's chunk with this number, which may be short or empty.
@@ -129,8 +114,6 @@ proof fn chunk_is_kept(was: [u32], list: [u32], number: Int, later: Int, size: I
   require 0 <= number < later, size >= 0, was.size == list.size
   require every at in 0..min(later * size, list.size) { list[at] == was[at] }
   claim chunk_of(list, number, size) == chunk_of(was, number, size)
-
-  prove number * size + size <= later * size
 }
 
 proof fn Job.block_is_kept(
@@ -150,7 +133,6 @@ proof fn Job.block_is_kept(
   claim @is_block_in(start, entries, cuts, block)
 
   chunk_is_kept(entries_were, entries, block, later, @size)
-  chunk_is_kept(cuts_were, cuts, block, later, @splitters.size + 2)
 }
 
 // A batch's entries and its cuts are for the same number of blocks.
@@ -166,11 +148,7 @@ proof fn batch_fits(total: Int, size: Int, width: Int, batch_size: Int, batch: I
   claim min(batch_size * width, count * width - batch * (batch_size * width))
     == min(batch_size, count - batch * batch_size) * width
 
-  first = batch * batch_size
-  prove 0 <= first < count
   prove (count - 1) * size < total <= count * size
-  prove batch * (batch_size * size) == first * size
-    and batch * (batch_size * width) == first * width
 }
 
 proof fn chunk_of_chunk(list: [u32], batch_size: Int, size: Int, block: Int) {
@@ -178,11 +156,6 @@ proof fn chunk_of_chunk(list: [u32], batch_size: Int, size: Int, block: Int) {
   claim chunk_of(chunk_of(list, block / batch_size, batch_size * size), block % batch_size, size)
     == chunk_of(list, block, size)
   claim block / batch_size * (batch_size * size) + block % batch_size * size == block * size
-
-  prove block >= 0
-  prove block / batch_size * (batch_size * size) + block % batch_size * size == block * size
-  prove 0 <= block % batch_size * size <= batch_size * size - size
-  prove 0 <= block / batch_size * (batch_size * size)
 }
 
 proof fn Job.block_of_batch(self, entries: [u32], cuts: [u32], batch_size: Int, block: Int) {
@@ -198,13 +171,8 @@ proof fn Job.block_of_batch(self, entries: [u32], cuts: [u32], batch_size: Int, 
   (batch, width) = (block / batch_size, @splitters.size + 2)
   (batch_entries, batch_cuts) =
     (chunk_of(entries, batch, batch_size * @size), chunk_of(cuts, batch, batch_size * width))
-  batch_fits(entries.size, @size, width, batch_size, batch)
-  prove @is_batch_in(entries, cuts, batch_size, batch)
   unfold @is_batch(batch * (batch_size * @size), batch_entries, batch_cuts)
-  prove block % batch_size < batch_entries.size.ceil_div(@size)
-  prove @is_block_in(batch * (batch_size * @size), batch_entries, batch_cuts, block % batch_size)
   chunk_of_chunk(entries, batch_size, @size, block)
-  chunk_of_chunk(cuts, batch_size, width, block)
 }
 
 pub spec fn Blocks.name_count(self) -> Int { @entries.size }
@@ -248,7 +216,6 @@ proof fn Blocks.has_entry(self, at: Int) {
   claim 0 <= at - at % @size + @packing.index(@entries[at]) < @entries.size
 
   @has_row(at / @size)
-  prove @packed(at / @size)[at % @size] == @entries[at]
 }
 
 // How many names of the first blocks are before bucket k.
@@ -266,12 +233,7 @@ proof fn Blocks.totals_rise(self, i: Int, j: Int, blocks: Int) {
   claim 0 <= @total(i, blocks) <= @total(j, blocks) <= @start(blocks)
   decreases blocks
 
-  if blocks > 0 {
-    @totals_rise(i, j, blocks - 1)
-    @has_row(blocks - 1)
-    unfold @total(i, blocks)
-    unfold @total(j, blocks)
-  }
+  if blocks > 0 { @totals_rise(i, j, blocks - 1) }
 }
 
 proof fn Blocks.outer_totals(self, blocks: Int) {
@@ -279,12 +241,7 @@ proof fn Blocks.outer_totals(self, blocks: Int) {
   claim @total(0, blocks) == 0 and @total(@bucket_count, blocks) == @start(blocks)
   decreases blocks
 
-  if blocks > 0 {
-    @outer_totals(blocks - 1)
-    @has_row(blocks - 1)
-    unfold @total(0, blocks)
-    unfold @total(@bucket_count, blocks)
-  }
+  if blocks > 0 { @outer_totals(blocks - 1) }
 }
 
 pub spec fn Blocks.are_bounds(self, bounds: [Int]) -> Bool {
@@ -372,11 +329,6 @@ pub proof fn Blocks.has_piece(
     == @total(bucket + 1, block) - @total(bucket, block) + piece.size()
 
   @has_row(block)
-  unfold @is_piece_at(block, bucket, piece)
-  unfold is_block(names, splitters, @packing, block * @size, @packed(block), @row(block))
-  unfold @total(bucket, block + 1)
-  unfold @total(bucket + 1, block + 1)
-  prove piece.is_sorted(names)
   prove every j in 0..piece.size() {
     every i in 0..j { precedes(names, piece.index_at(i), piece.index_at(j)) }
   } by {

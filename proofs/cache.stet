@@ -99,14 +99,4 @@ pub proof fn Cache.has_line(self, plane: Int, index: Int) {
   spec start = @line_start(plane, index)
   claim 0 <= start <= @bytes.size - line_size
   claim is_line_of(@bytes[start..start + line_size], @forms[index], plane * line_size)
-
-  unfold holds_forms(@bytes, @plane_size, @forms)
-  prove is_stored(@bytes, (index + 1) * line_size, @plane_size, @forms[index])
-  prove start == place_of((index + 1) * line_size, @plane_size, plane * line_size) by {
-    cases plane
-  }
-
-  prove every at in 0..line_size {
-    start + at == place_of((index + 1) * line_size, @plane_size, plane * line_size + at)
-  }
 }

@@ -2,52 +2,6 @@
 
 part of groups
 
-proof fn stem_of_first(names: [[u8]], skip: Int) {
-  require every at in 0..names.size { skip <= shared_size(names[0], names[at]) }
-  claim share_a_stem(names, skip)
-
-  prove every i in 0..names.size {
-    every j in 0..names.size { skip <= shared_size(names[i], names[j]) }
-  } by {
-    order.shared_with_both(names[0], names[i], names[j])
-  }
-}
-
-proof fn part_is_added(
-  names: [[u8]],
-  before: [Entry],
-  bounds: [Int],
-  run: [Entry],
-  entries: [Entry],
-) {
-  spec start = before.size
-
-  require bounds.size > 0, bounds[bounds.size - 1] == start, are_runs(names, before, bounds)
-  require start < entries.size <= names.size,
-    entries.size == start + run.size,
-    is_run(names[start..entries.size], run)
-  require every at in 0..start { entries[at] == before[at] }
-  require every at in 0..run.size {
-    entries[start + at].key == run[at].key and entries[start + at].index == start + run[at].index
-  }
-
-  claim are_runs(names, entries, bounds + [entries.size])
-
-  prove every at in start..entries.size {
-    start <= entries[at].index < entries.size
-      and follows(names, if at == start { -1 } else { entries[at - 1].index }, entries[at])
-  } by {
-    prove follows(names[start..entries.size], index_before(run, at - start), run[at - start])
-  }
-
-  prove runs.is_run_of_range(names, entries, start, entries.size)
-  prove every k in 0..bounds.size - 1 {
-    runs.is_run_of_range(names, entries, bounds[k], bounds[k + 1])
-  } by {
-    prove runs.is_run_of_range(names, before, bounds[k], bounds[k + 1])
-  }
-}
-
 // The key that an unmarked slot stands for.
 spec fn key_in(slot: Slot, skip: Int) -> Int {
   (skip + cache.reach - top_in(slot)) * 512
@@ -67,18 +21,6 @@ proof fn forms_decide(a: [u8], b: [u8], skip: Int) {
       and shared < b_form.size
       and b_form[shared] != 0
       and order.key_after(a, b) == (skip + shared) * 512 + 255 - b_form[shared]
-  }
-
-  order.first_difference_decides(a, b)
-  order.first_difference_decides(a_form, b_form)
-  prove every at in skip..skip + shared { a[at] == b[at] } by {
-    prove a_form[at - skip] == b_form[at - skip]
-  }
-
-  prove skip + shared <= shared_size(a, b)
-  if a_form.less(b_form) {
-    prove order.byte_at(a, skip + shared) < order.byte_at(b, skip + shared)
-    prove skip + shared == shared_size(a, b)
   }
 }
 
@@ -148,7 +90,6 @@ proof fn ended_slot_is_equal(names: [[u8]], skip: Int, sorted: [Slot], at: Int) 
   claim forms[index_in(sorted[at - 1])] == forms[index_in(sorted[at])]
   claim key_in(sorted[at], skip) == (skip + forms[index_in(sorted[at])].size) * 512 + 256
 
-  prove is_linked(forms, sorted, at)
   forms_decide(names[index_in(sorted[at - 1])], names[index_in(sorted[at])], skip)
 }
 
@@ -196,17 +137,11 @@ proof fn lookalikes_are_found(
     run[at].index < names.size and forms[run[at].index] == forms[run[start].index]
   }
 
-  prove every at in start..end { run[at].index == index_in(sorted[at]) < names.size } by {
-    prove is_place_kept(names, skip, sorted, run, done, at)
-  }
-
   form = forms[run[start].index]
   prove every at in start + 1..end {
     forms[run[at].index] == form and run[at].key == (skip + form.size) * 512 + 256
   } by {
-    prove is_place_kept(names, skip, sorted, run, done, at)
     ended_slot_is_equal(names, skip, sorted, at)
-    ended_slots_are_equal(names, skip, sorted, start, at)
   }
 
   prove every i in start..end {
@@ -215,7 +150,6 @@ proof fn lookalikes_are_found(
         and (i >= j or run[i].index < run[j].index)
     }
   } by {
-    forms_decide(names[run[i].index], names[run[j].index], skip)
     if i < j { ended_slots_are_equal(names, skip, sorted, i, j) }
   }
 }
@@ -230,8 +164,6 @@ proof fn lookalikes_are_finished(
   start: Int,
   end: Int,
 ) {
-  spec forms = forms_of(names, skip)
-
   require is_sorted_by_form(names, skip, sorted), is_finished_to(names, skip, sorted, was, done)
   require is_next_stretch(sorted, done, start, end), run.size == was.size
   require is_resorted(names, was[start..end], run[start..end])
@@ -240,15 +172,6 @@ proof fn lookalikes_are_finished(
   claim is_finished_to(names, skip, sorted, run, end)
 
   lookalikes_are_found(names, skip, sorted, was, done, start, end)
-  prove every at in 0..run.size { is_place_kept(names, skip, sorted, run, end, at) } by {
-    prove is_place_kept(names, skip, sorted, was, done, at)
-    if start <= at < end {
-      prove run[start..end][at - start] == run[at]
-      prove holds(was[start..end], run[at].index)
-      prove run[at].index < names.size and forms[run[at].index] == forms[was[start].index]
-      prove at == start or follows(names, run[at - 1].index, run[at])
-    }
-  }
 }
 
 proof fn all_are_finished(names: [[u8]], skip: Int, sorted: [Slot], run: [Entry], end: Int) {
@@ -257,10 +180,7 @@ proof fn all_are_finished(names: [[u8]], skip: Int, sorted: [Slot], run: [Entry]
   claim run[0].index < names.size
   claim every at in 1..run.size { follows(names, run[at - 1].index, run[at]) }
 
-  prove is_place_kept(names, skip, sorted, run, end, 0)
   prove every at in 1..run.size { follows(names, run[at - 1].index, run[at]) } by {
-    prove is_place_kept(names, skip, sorted, run, end, at - 1)
-      and is_place_kept(names, skip, sorted, run, end, at)
     prove is_linked(forms_of(names, skip), sorted, at)
     forms_decide(names[run[at - 1].index], names[run[at].index], skip)
   }
@@ -270,10 +190,6 @@ proof fn equal_lookalikes(names: [[u8]], run: [Entry]) {
   require are_lookalikes(names, run),
     every entry in run { names[entry.index].size == run[1].key / 512 }
   claim is_resorted(names, run, run)
-
-  prove every at in 1..run.size { follows(names, run[at - 1].index, run[at]) } by {
-    order.first_difference_decides(names[run[at - 1].index], names[run[at].index])
-  }
 }
 
 // Whether `entry` is the whole name's entry for `rest`, which left out the first `seen` bytes.
@@ -305,7 +221,6 @@ proof fn rests_decide(
 
   claim is_resorted(names, was, run)
 
-  prove every at in 0..run.size { run[at].index == was[sorted[at].index].index }
   prove every at in 1..run.size { follows(names, run[at - 1].index, run[at]) } by {
     prove follows(rests, sorted[at - 1].index, sorted[at])
     order.stem_is_ignored(names[run[at - 1].index], names[run[at].index], seen)

@@ -6,16 +6,6 @@ spec fn has_room(count: Int, room: Int) -> Bool {
   room == count.ceil_div(lane_count * tile) * tile * (lane_count + 1) + 1
 }
 
-proof fn padding_is_ignored(forms: [[u8]], slots: [Slot], padded: [Slot], bounds: [u32]) {
-  require are_runs(forms, slots, bounds), padded.size == slots.size
-  require every at in 0..forms.size { padded[at] == slots[at] }
-  claim are_runs(forms, padded, bounds)
-
-  prove every at in 0..forms.size { is_in_a_run(forms, padded, bounds, at) } by {
-    prove is_in_a_run(forms, slots, bounds, at)
-  }
-}
-
 // Whether the first `count` names are in runs that begin at these bounds.
 spec fn are_found(forms: [[u8]], out: [Slot], bounds: [u32], count: Int) -> Bool {
   count <= out.size
@@ -31,9 +21,6 @@ proof fn found_runs(forms: [[u8]], out: [Slot], bounds: [u32]) {
 
   spec all = bounds + [u32(forms.size)]
   claim are_runs(forms, out, all)
-
-  prove is_in_a_run(forms, out, bounds, 0)
-  prove every at in 0..forms.size { is_bound(all, at) == is_bound(bounds, at) }
 }
 
 spec fn are_pairs_of(level: Level, pairs: Pairs) -> Bool {
@@ -63,16 +50,6 @@ proof fn part_of(at: Int, steps: Int) {
   claim 0 <= at / steps < lane_count
     and 0 <= at % steps < steps
     and part_start(at / steps, steps) + at % steps == at
-
-  unfold part_start(at / steps, steps)
-}
-
-proof fn parts_are_apart(lane: Int, later: Int, steps: Int) {
-  require 0 <= lane < later, steps >= 0
-  claim part_start(lane, steps) + steps <= part_start(later, steps)
-
-  unfold part_start(lane, steps)
-  unfold part_start(later, steps)
 }
 
 spec fn slot_in(to: [Slot], lane: Int, steps: Int, step: Int) -> Slot {
@@ -156,21 +133,6 @@ proof fn column_is_written(
   }
 
   claim are_columns_written(rows, steps, start, was, to, lane + 1)
-
-  unfold part_start(lane, steps)
-  prove every k in 0..lane_count {
-    every step in 0..steps {
-      slot_in(to, k, steps, step)
-        == if k == lane and start <= step < start + tile {
-          rows[step - start][k]
-        } else {
-          slot_in(before, k, steps, step)
-        }
-    }
-  } by {
-    if k < lane { parts_are_apart(k, lane, steps) }
-    if k > lane { parts_are_apart(lane, k, steps) }
-  }
 }
 
 spec fn interleaved_at(square: Tile, r: Int, k: Int) -> Slot {

@@ -21,13 +21,6 @@ pub spec fn is_sorted_but_for(names: [[u8]], places: [Place], left_out: [Int]) -
   }
 }
 
-proof fn shares_rise(total: Int, taken: Int, more: Int, parts: Int) {
-  require total >= 0, 0 <= taken < more <= parts
-  claim 0 <= total * taken / parts <= total * more / parts <= total
-  claim if total >= parts { total * taken / parts < total * more / parts }
-  claim if total > 0 and more < parts { total * more / parts < total }
-}
-
 // Whether a stretch of the places has names of this bucket, sorted as if they were all there is.
 spec fn is_bucket(
   names: [[u8]],
@@ -87,10 +80,8 @@ proof fn buckets_are_joined(names: [[u8]], splitters: [Entry], bounds: [Int], pl
       }
   } by {
     bucket = bucket_at(bounds, at)
-    prove is_bucket(names, splitters, bucket, places, bounds[bucket], bounds[bucket + 1])
     if at > 0 and at == bounds[bucket] {
       before = bucket_at(bounds, at - 1)
-      prove is_bucket(names, splitters, before, places, bounds[before], bounds[before + 1])
       runs.marks_are_ordered(names, splitters, before, bucket - 1)
     }
   }
@@ -148,10 +139,6 @@ proof fn long_piece_is_gathered(
     is_run(names, run),
     every at in 0..run.size { run[at].index == piece.index_at(at) }
   claim are_gathered(names, splitters, bucket, end, long + [run], indexes)
-
-  prove every entry in run {
-    start <= entry.index < end and is_in_bucket(names, splitters, bucket, entry.index)
-  }
 }
 
 // Whether the indexes are those from before, and then the first `count` of the piece's.
@@ -198,16 +185,8 @@ proof fn bucket_has_stem(
 
   if bucket < splitters.size {
     low = runs.name_or_empty(names, index_before(splitters, bucket))
-    prove runs.has_base(names, low, splitters[bucket])
     prove every at in 0..found.size { skip <= shared_size(low, found[at]) } by {
-      prove is_in_bucket(names, splitters, bucket, indexes[at])
       order.keys_decide(low, names[splitters[bucket].index], found[at])
-    }
-
-    prove every i in 0..found.size {
-      every j in 0..found.size { skip <= shared_size(found[i], found[j]) }
-    } by {
-      order.shared_with_both(low, found[i], found[j])
     }
   }
 }
@@ -232,8 +211,4 @@ proof fn rest_is_a_run(
 
   claim is_run(names, rest) and every run in long { are_apart(run, rest) }
   claim every entry in rest { is_in_bucket(names, splitters, bucket, entry.index) }
-
-  prove every at in 0..rest.size { follows(names, index_before(rest, at), rest[at]) } by {
-    prove follows(found, index_before(local, at), local[at])
-  }
 }

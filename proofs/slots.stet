@@ -105,10 +105,6 @@ proof fn stop_in_line(a: [u8], b: [u8], start: Int, a_line: [u8], b_line: [u8], 
 
   prove if a.size - start < stop { a_line[a.size - start] == 0 }
   prove if b.size - start < stop { b_line[b.size - start] == 0 }
-  prove start + stop <= min(a.size, b.size)
-  prove if start <= shared_size(a, b) < start + stop {
-    a_line[shared_size(a, b) - start] == b_line[shared_size(a, b) - start]
-  }
 }
 
 // What a pass found in a lane whose keys tie.
@@ -148,13 +144,9 @@ proof fn scan_moves_on(
   claim is_moved_on(forms, a_was, b_was, a_now, b_now)
   claim if is_tie(a_now, b_now) { plane_of(a_now) > plane_of(a) and furthest >= line_size - 1 }
 
-  prove is_form(forms[index_in(a)]) and is_form(forms[index_in(b)])
   prove top_in(a_now) == reach - stop
     and byte_in(a_now) == a_byte
     and index_in(a_now) == index_in(a)
-  prove top_in(b_now) == reach - stop
-    and byte_in(b_now) == b_byte
-    and index_in(b_now) == index_in(b)
   order.first_difference_decides(forms[index_in(a)], forms[index_in(b)])
 }
 
@@ -174,7 +166,5 @@ pub proof fn slots_decide(forms: [[u8]], base: [u8], a_was: Slot, b_was: Slot, a
     precedes(forms, j, i) and has_base(forms, forms[j], a) and b_was / 0x1_0000 <= a_was / 0x1_0000
   }
 
-  prove is_form(forms[i]) and is_form(forms[j])
   order.keys_decide(base, forms[i], forms[j])
-  order.keys_decide(base, forms[j], forms[i])
 }
