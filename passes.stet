@@ -15,9 +15,9 @@ import ./blocks { BlockSize, Blocks, Piece, are_picks, is_in_bucket }
 import ./cache { Cache }
 import ./groups
 import ./keys { first_difference, key_at, shared_length }
-import ./order { key_after, names_of, precedes, share_a_stem, shared_size }
+import ./order { names_of, precedes, shared_size }
 import ./prefixsort { Place }
-import ./runs { Entry, are_apart, are_marks, follows, holds, index_before, is_run }
+import ./runs { Entry, are_apart, are_marks, index_before, is_run }
 
 // The lanes are full at a multiple of 1,024. An odd multiple keeps their parts of a list from
 // competing for the same places in the processor's cache.
@@ -353,41 +353,9 @@ fn merge_bucket<T: Any>(
     }
   }
 
-  // The short pieces' names are scattered over the input, so they get their own list, and `indexes`
-  // leads back. Taking the blocks in order is what keeps the sort stable.
-  proof unfold are_gathered(
-    names,
-    splitters,
-    bucket,
-    sorted.start(sorted.count),
-    long_pieces,
-    indexes,
-  )
-  short_names = names_at(items, name_of, indexes)
   skip = skip_in(splitters, bucket)
-  proof bucket_has_stem(names, splitters, bucket, skip, indexes, short_names)
-  var rest = groups.sort_after(short_names, skip, edit cache)
-  spec local = rest
-  for at, edit entry in rest {
-    invariant every i in 0..rest.size {
-      rest[i].key == local[i].key
-        and rest[i].index == if i < at { indexes[local[i].index] } else { local[i].index }
-    }
-
-    entry.index = indexes[entry.index]
-  }
-
-  proof rest_is_a_run(
-    names,
-    splitters,
-    bucket,
-    sorted.start(sorted.count),
-    long_pieces,
-    indexes,
-    short_names,
-    local,
-    rest,
-  )
+  proof bucket_has_stem(names, splitters, bucket, skip, indexes)
+  rest = sort_short_pieces(items, name_of, indexes, skip, edit cache)
   var parts = long_pieces
   if not rest.is_empty() { parts.push(rest) }
   prove every run in parts {
@@ -400,6 +368,34 @@ fn merge_bucket<T: Any>(
 
     out[at] = place_of(entry)
   }
+}
+
+// The short pieces' names are scattered over the input, so they get their own list, and `indexes`
+// leads back. Taking the blocks in order is what keeps the sort stable.
+fn sort_short_pieces<T: Any>(
+  items: [T],
+  name_of: pure fn(T) -> [u8],
+  indexes: [Size],
+  skip: Size,
+  edit cache: Cache,
+) -> List<Entry> {
+  spec names = names_of(items, name_of)
+  proved require keeps_ties_in_order(names, indexes), have_a_stem(names, indexes, skip)
+  claim result.size == indexes.size and is_run(names, result)
+  claim every entry in result { indexes.has(entry.index) }
+
+  var run = groups.sort_after(names_at(items, name_of, indexes), skip, edit cache)
+  spec local = run
+  for at, edit entry in run {
+    invariant every i in 0..run.size {
+      run[i].key == local[i].key
+        and run[i].index == if i < at { indexes[local[i].index] } else { local[i].index }
+    }
+
+    entry.index = indexes[entry.index]
+  }
+
+  run
 }
 
 fn names_at<T: Any>(items: [T], name_of: pure fn(T) -> [u8], indexes: [Size]) -> List<[u8]> {

@@ -114,11 +114,15 @@ spec fn are_gathered(
     and (every index in indexes {
       index < end and is_in_bucket(names, splitters, bucket, index)
     })
-    and every j in 0..indexes.size {
-      every i in 0..j {
-        indexes[i] < indexes[j] or precedes(names, indexes[i], indexes[j])
-      }
+    and keeps_ties_in_order(names, indexes)
+}
+
+spec fn keeps_ties_in_order(names: [[u8]], indexes: [Size]) -> Bool {
+  every j in 0..indexes.size {
+    every i in 0..j {
+      indexes[i] < indexes[j] or precedes(names, indexes[i], indexes[j])
     }
+  }
 }
 
 proof fn long_piece_is_gathered(
@@ -170,45 +174,29 @@ spec fn are_names_at(names: [[u8]], indexes: [Size], found: [[u8]]) -> Bool {
     and every at in 0..indexes.size { indexes[at] < names.size and found[at] == names[indexes[at]] }
 }
 
+// Whether the names at these indexes all begin with the same `skip` bytes.
+spec fn have_a_stem(names: [[u8]], indexes: [Size], skip: Int) -> Bool {
+  (every index in indexes { index < names.size }) and every i in indexes {
+    every j in indexes { skip <= shared_size(names[i], names[j]) }
+  }
+}
+
 proof fn bucket_has_stem(
   names: [[u8]],
   splitters: [Entry],
   bucket: Int,
   skip: Int,
   indexes: [Size],
-  found: [[u8]],
 ) {
-  require are_marks(names, splitters), are_names_at(names, indexes, found), bucket >= 0
+  require are_marks(names, splitters), bucket >= 0
   require every index in indexes { is_in_bucket(names, splitters, bucket, index) }
   require skip == if bucket < splitters.size { splitters[bucket].key / 512 } else { 0 }
-  claim share_a_stem(found, skip)
+  claim have_a_stem(names, indexes, skip)
 
   if bucket < splitters.size {
     low = runs.name_or_empty(names, index_before(splitters, bucket))
-    prove every at in 0..found.size { skip <= shared_size(low, found[at]) } by {
-      order.keys_decide(low, names[splitters[bucket].index], found[at])
+    prove every index in indexes { skip <= shared_size(low, names[index]) } by {
+      order.keys_decide(low, names[splitters[bucket].index], names[index])
     }
   }
-}
-
-proof fn rest_is_a_run(
-  names: [[u8]],
-  splitters: [Entry],
-  bucket: Int,
-  end: Int,
-  long: [List<Entry>],
-  indexes: [Size],
-  found: [[u8]],
-  local: [Entry],
-  rest: [Entry],
-) {
-  require are_gathered(names, splitters, bucket, end, long, indexes),
-    are_names_at(names, indexes, found)
-  require is_run(found, local), rest.size == local.size
-  require every at in 0..rest.size {
-    rest[at].key == local[at].key and rest[at].index == indexes[local[at].index]
-  }
-
-  claim is_run(names, rest) and every run in long { are_apart(run, rest) }
-  claim every entry in rest { is_in_bucket(names, splitters, bucket, entry.index) }
 }
