@@ -48,6 +48,12 @@ test "the first sample gives about even buckets, whatever pattern the input has"
   expect blocks.sort(names, bytes_of, 256, splitters).largest_bucket() <= 2 * 256
 }
 
+test "the blocks aren't sorted a second time if the first sample was good enough" {
+  names = patterned(each(Pattern.all))
+  (splitters, _) = sort_blocks(names, bytes_of, 86)
+  expect splitters == choose_splitters(names, bytes_of, first_sample(names.size, 86), 16)
+}
+
 // Puts the sampled names before all of the others, or after them.
 fn defeat_sample(edit names: [List<u8>], block_size: BlockSize, goes_last: Bool) {
   for index in first_sample(names.size, block_size) {
