@@ -54,13 +54,27 @@ A long list takes about 20 bytes for each name, 16 of which are the result, and 
 | runs.stet, keys.stet | The plain merge, for short lists and for long runs that seldom tie |
 | lanes.stet, slots.stet | The same merge, 64 at a time in vector lanes, with each key and index in 32 bits |
 | cache.stet | Up to 254 bytes of each name in one group, which is where the lanes break their ties |
+| order.stet, level.stet, proofs/, proved.stet | The terms and lemmas for the proofs, none of which is compiled. `stet doc FILE --code` prints any other file without its proofs |
 
 ## What's proved, and what's tested
-The rules that a merge relies on are proved, for any names (proved.stet). Of two names that both follow a third:
-- If their cached lengths or bytes differ, those give the right order, and the later name's shared length is still right.
-- If they tie, the bytes that are skipped really do match, or else the names are equal.
-- Comparing on from there, as the plain merge does, gives the right order and the exact shared length.
+**Proved,** of the code that runs, for lists of any length and names of any bytes. That includes the vector lanes, the cache and both passes. The claims are in prefixsort.stet and proved.stet.
+- The names come back in bytewise order, and equal names in the order that you gave them.
+- Each name comes back exactly once.
+- Each shared length is exact, and the first is 0.
+- The sort ends, and no index, sum or other check in it can fail.
+- The plain merge only compares two names' text if their keys tie, and then begins just past the bytes that are known to match (`goes_first` in runs.stet).
 
-It's also proved that the lanes' 32-bit slots put names in the same order as those keys do, where the length is at most 254 and the byte isn't zero. So is the shared length that's used to see whether a block is already sorted (groups.stet).
+Your text can't be changed, since the sort only borrows it for reading.
 
-The sort as a whole is only tested: that the merges apply those rules, that the lanes fill their cache and break their ties correctly, that the order is bytewise and stable, that no name is lost or repeated, and that every shared length is exact. The tests compare it with a plain insertion sort on generated names, with blocks of many sizes and with arbitrary splits. test/ten_million.stet checks every place among ten million names on real threads, and the memory that they take. Indexes that the compiler couldn't prove in range are checked at run time.
+**Where the proofs stop.**
+- They cover `sort`, and `sort_by` on lists of bytes. With your own type and `name_of`, `sort_by` runs the same code, but isn't proved again. If your `name_of` panics, so does the sort.
+- They don't cover running out of memory or of stack. The sort recurses in two places, and each level leaves out at least a quarter of the names or the runs.
+- They take a parallel loop's passes in order, and rely on Stet to give that result on threads and in vector instructions.
+- `stet add` warns of 67 guards and 2 loops, since it doesn't use the claims that rule those out. Those guards are still checked at run time.
+
+**Only tested.**
+- Memory. test/ten_million.stet measures it on ten million names, and test/defeated_sample.stet does on input that's built to defeat the sample. The tests also check that such input leaves no bucket over three times the usual size.
+- Which text the rest of the sort leaves unread: the lines before a tie in the lanes, the stem that a group or a bucket shares, and the inside of a long piece. The tests change or hide that text, or look at what was cached. Nothing bounds the total that's read.
+- Real threads. test/core_counts.stet checks every place on 1, 2, 3, 7 and 16 cores.
+
+The tests also compare the sort with a plain insertion sort on generated names, with blocks of many sizes and with arbitrary splits. The times above are measured by the benchmark, and no test checks them.
