@@ -44,7 +44,7 @@ demo/main.stet is a program to start from. To run it: `stet build demo/main.stet
 
 Names that have a zero byte before they differ, or that keep parting from each other over many hundreds of bytes, are mostly merged without vectors, and take about three times as long.
 
-A long list takes about 20 bytes for each name, 16 of which are the result, and several megabytes for each core. For the ten million names that's 216 MiB on four cores. The buckets below are chosen from a sample with a fixed seed. If input defeats that sample, they're chosen again from the sorted blocks, in a way that no input can defeat. That takes about twice as long, and no more memory.
+A long list takes about 20 bytes for each name, 16 of which are the result, and several megabytes for each core. For the ten million names that's 216 MiB on four cores. The buckets below are chosen from a sample with a fixed seed. If input defeats that sample, they're chosen again from the sorted blocks, in a way that no input can defeat. That takes about twice as long, and about the same memory. At worst a bucket is three times the usual size, and so is what its core needs.
 
 ## How it works
 | File | Its job |
@@ -62,7 +62,7 @@ A long list takes about 20 bytes for each name, 16 of which are the result, and 
 - Each name comes back exactly once.
 - Each shared length is exact, and the first is 0.
 - The sort ends, and no index, sum or other check in it can fail.
-- The plain merge only compares two names' text if their keys tie, and then begins just past the bytes that are known to match (`goes_first` in runs.stet).
+- The plain merge only searches two names for their first difference if their keys tie, and then begins just past the bytes that are known to match (`goes_first` in runs.stet).
 
 Your text can't be changed, since the sort only borrows it for reading.
 
@@ -74,7 +74,7 @@ Your text can't be changed, since the sort only borrows it for reading.
 
 **Only tested.**
 - Memory. test/ten_million.stet measures it on ten million names, and test/defeated_sample.stet does on input that's built to defeat the sample. The tests also check that such input leaves no bucket over three times the usual size.
-- Which text the rest of the sort leaves unread: the lines before a tie in the lanes, the stem that a group or a bucket shares, and the inside of a long piece. The tests change or hide that text, or look at what was cached. Nothing bounds the total that's read.
+- Which text is left unread: names whose keys settle a merge, the lines before a tie in the lanes, the stem that a group or a bucket shares, and the inside of a long piece. The tests change or hide that text, or look at what was cached. Nothing bounds the total that's read.
 - Real threads. test/core_counts.stet checks every place on 1, 2, 3, 7 and 16 cores.
 
 The tests also compare the sort with a plain insertion sort on generated names, with blocks of many sizes and with arbitrary splits. The times above are measured by the benchmark, and no test checks them.

@@ -41,6 +41,7 @@ pub inline fn has_ended(key: Key) -> Bool {
 // Returns the first position from `start` on at which the names differ, or one of them ends.
 pub inline fn first_difference(a: [u8], b: [u8], start: Size) -> Size {
   require start <= a.size, start <= b.size
+  claim result == start + shared_size(a[start..], b[start..])
   claim if start <= shared_size(a, b) { result == shared_size(a, b) }
 
   start + a[start..].common_prefix(b[start..]).size
