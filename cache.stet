@@ -34,6 +34,8 @@ pub type Cache {
   pub readonly forms: ProofOnly<List<List<u8>>> = proof_only([]),
 }
   claim holds_forms(@bytes, @plane_size, @forms)
+  // Each core has a cache, so it has to stay small whatever the names are.
+  claim @bytes.size <= 7 << 20
 
 pub fn Cache.new() -> Cache { Cache {} }
 

@@ -1,23 +1,85 @@
-// Sorts names that fill each core's cache of text, in buckets that are nearly as large as they get.
+// Checks the memory that each core takes, on the kinds of names and buckets that need the most. A
+// peak never falls, so each list is sorted in a process of its own.
 
+import exec
 import random
 import ../passes
-import ./support/checks
+import ./support/checks { Fault }
 
-const count = 1_000_000
+type Shape =
+  | few_long  // One name in a thousand is long, which is enough to need every plane of the cache.
+  | nested    // The same, but most look alike to the cache, so the lanes get turn after turn.
+  | all_long
+
+type Buckets =
+  | even
+  | crowded  // Just under the size at which the splitters are chosen again.
+  | single   // Far over it.
+
+const crowded_size = 62_000
 
 fn main() {
-  var rng = random.new(1)
-  var numbers = List.filled_by(count, _ => rng.below(count))
-  sample = passes.first_sample(count, passes.block_size_for(count))
-  for k, index in sample { numbers[index] = k * count / sample.size * 29 / 10 }
-
-  var text = ""
-  for number in numbers {
-    text.add(number.zero_pad(7))
-    if rng.below(2000) == 0 { text.add("-CH2".repeat(70)) }
-    text.push('\n')
+  if Env.get("LOAD") is some(load) {
+    [shape, buckets] = load.words().list() else panic("a load is two words")
+    return measure(
+      Shape.from_name(shape) else panic("the parent names a shape"),
+      Buckets.from_name(buckets) else panic("the parent names the buckets"),
+    )
   }
 
-  checks.check("with a few long names", text.lines())
+  shapes: List<Literal> = ["few_long", "nested", "all_long"]
+  bucketings: List<Literal> = ["even", "crowded", "single"]
+  for shape in shapes {
+    for buckets in bucketings {
+      load: Setting = "{shape} {buckets}"
+      start = exec.Start {
+        settings: [exec.EnvVar { name: "LOAD", value: load }],
+        output: :inherit,
+        error: :inherit,
+      }
+
+      if exec.run("/proc/self/exe", start).code() != 0 {
+        fail Fault { load: "{load}", what: "the run failed" }
+      }
+    }
+  }
+}
+
+// The lists get all their room at once. One that grew would raise the peak, and leave freed memory
+// for the sort to use unseen.
+fn measure(shape: Shape, buckets: Buckets) {
+  (count, room_per_name) = if shape is :all_long { (1_000_000, 320) } else { (10_000_000, 32) }
+  var text = ""
+  text.reserve(count * room_per_name)
+  add_lines(shape, buckets, count, edit text)
+
+  var names = List<Str>()
+  names.reserve(count)
+  for name in text.words() { names.push(name) }
+  checks.check("{shape.name} in {buckets.name} buckets", names)
+}
+
+// Each name begins with its family's number. If the sampled names are just those numbers, each
+// family is a bucket.
+fn add_lines(shape: Shape, buckets: Buckets, count: Size, edit text: Text) {
+  family_count = if buckets is :single { 1 } else { count / crowded_size }
+  sample = passes.first_sample(count, passes.block_size_for(count))
+  var rng = random.new(1), sampled = 0
+  for index in 0..count {
+    if buckets is not :even and sample.get(sampled) == index {
+      text.add((sampled % family_count).zero_pad(3))
+      sampled += 1
+    } else {
+      text.add(rng.below(family_count).zero_pad(3))
+      add_rest(shape, edit rng, edit text)
+    }
+
+    text.push('\n')
+  }
+}
+
+fn add_rest(shape: Shape, edit rng: random.Rng, edit text: Text) {
+  while shape is :nested and rng.below(100) < 73 { text.add("C\u{0}") }
+  text.add_int(rng.below(1_000_000))
+  if shape is :all_long or rng.below(1000) == 0 { text.add("-CH2".repeat(70)) }
 }
