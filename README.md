@@ -44,7 +44,9 @@ demo/main.stet is a program to start from. To run it: `stet build demo/main.stet
 
 Names that have a zero byte before they differ, or that keep parting from each other over many hundreds of bytes, are mostly merged without vectors, and take about three times as long.
 
-A long list takes about 20 bytes for each name, 16 of which are the result, and several megabytes for each core. For the ten million names that's 216 MiB on four cores. The buckets below are chosen from a sample with a fixed seed. If input defeats that sample, they're chosen again from the sorted blocks, in a way that no input can defeat. That takes about twice as long, and about the same memory. At worst a bucket is three times the usual size, and so is what its core needs.
+A long list takes about 20 bytes for each name, 16 of which are the result, and some scratch space for each core. For the ten million names that's about 6 MiB a core, and 220 MiB in all on four. The hungriest input that's known takes 14 MiB a core, half of which is the cache of text. The other half grows with the square root of a list that has over 13 million names. A short list's memory is nearly all scratch space: a hundred thousand names take 120 to 350 bytes each.
+
+The buckets below are chosen from a sample with a fixed seed. If input defeats that sample, they're chosen again from the sorted blocks, in a way that no input can defeat. That takes about twice as long, and about the same memory. At worst a bucket is three times the usual size.
 
 ## How it works
 | File | Its job |
@@ -62,6 +64,7 @@ A long list takes about 20 bytes for each name, 16 of which are the result, and 
 - Each name comes back exactly once.
 - Each shared length is exact, and the first is 0.
 - The sort ends, and no index, sum or other check in it can fail.
+- A core's cache never holds over 7 MiB.
 - The plain merge only searches two names for their first difference if their keys tie, and then begins just past the bytes that are known to match (`goes_first` in runs.stet).
 
 Your text can't be changed, since the sort only borrows it for reading.
@@ -73,7 +76,7 @@ Your text can't be changed, since the sort only borrows it for reading.
 - `stet add` warns of 67 guards and 2 loops, since it doesn't use the claims that rule those out. Those guards are still checked at run time.
 
 **Only tested.**
-- Memory. test/ten_million.stet measures it on ten million names, and test/defeated_sample.stet does on input that's built to defeat the sample. The tests also check that such input leaves no bucket over three times the usual size.
+- The rest of the memory, against a limit of 21 bytes a name and 16 MiB a core. test/ten_million.stet measures it on ten million names, test/memory.stet on long names, lookalikes and crowded buckets, and test/defeated_sample.stet on input that's built to defeat the sample. The tests also check that such input leaves no bucket over three times the usual size.
 - Which text is left unread: names whose keys settle a merge, the lines before a tie in the lanes, the stem that a group or a bucket shares, and the inside of a long piece. The tests change or hide that text, or look at what was cached. Nothing bounds the total that's read.
 - Real threads. test/core_counts.stet checks every place on 1, 2, 3, 7 and 16 cores.
 

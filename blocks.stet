@@ -103,7 +103,7 @@ fn sort_batch<T: Any>(
     cuts.size == entries.size.ceil_div(size) * (splitters.size + 2)
   claim job.is_batch(start, entries, cuts)
 
-  var cache = Cache.new()
+  var cache = Cache.with_full_room()
   for k in 0..entries.size.ceil_div(size) {
     invariant every block in 0..k { job.is_block_in(start, entries, cuts, block) }
 

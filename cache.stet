@@ -23,6 +23,10 @@ pub const max_names = 1 << 16
 
 pub const plane_count = reach / line_size + 1
 
+// The most names that are cached at once. One long name is enough to need every plane, so this sets
+// the cache's memory. Most buckets of the usual size fit (passes.stet).
+pub const capacity = 27 * 1024
+
 // How many names ahead their text is prefetched.
 const lookahead = 24
 
@@ -39,6 +43,13 @@ pub type Cache {
 
 pub fn Cache.new() -> Cache { Cache {} }
 
+// A cache for many groups in turn. It never has to move, which would hold its memory twice over.
+pub fn Cache.with_full_room() -> Cache {
+  var bytes = List<u8>()
+  bytes.reserve(plane_count * (capacity + 1) * line_size)
+  Cache { bytes }
+}
+
 // Returns where a name's line begins in `bytes`. A plane's first line is spare.
 pub inline fn Cache.line(self, plane: u32, index: u32) -> u32 {
   require plane < plane_count, index < max_names
@@ -48,7 +59,7 @@ pub inline fn Cache.line(self, plane: u32, index: u32) -> u32 {
 
 // Replaces the cached names, and leaves out the first `skip` bytes of each.
 internal simd fn Cache.load(edit self, names: [[u8]], skip: Size) {
-  require names.size <= max_names
+  require names.size <= capacity
   proved require every name in names { skip <= name.size }
   claim @forms == forms_of(names, skip)
   claim never panics

@@ -1,4 +1,4 @@
-import ./cache { reach }
+import ./cache { max_names, reach }
 import ./helpers { relatives }
 import ./plain
 
@@ -76,9 +76,9 @@ test "names with several stems that are longer than the reach agree with the pla
 }
 
 // The names are short and come in long rising runs, so that this many are quick to sort.
-test "groups that just fill the cache, or just don't, agree with the standard sort" {
+test "groups that just fill the cache or a slot's index, or just don't, agree with the standard sort" {
   set_time_limit(120s)
-  count = each(max_names, max_names + 1)
+  count = each(capacity, capacity + 1, max_names, max_names + 1)
   names = List.filled_by(count, at => u16(at % 30_000 + 0x101).be_bytes().map(byte => max(byte, 1)))
   var cache = Cache.new()
   expect pairs(names, sort_after(borrowed(names), 0, edit cache)) == plain.standard_sort(names)

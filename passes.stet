@@ -245,7 +245,7 @@ fn merge_batch<T: Any>(
     )
   }
 
-  var cache = Cache.new()
+  var cache = Cache.with_full_room()
   for bucket in first..end {
     invariant every done in first..bucket {
       is_bucket(
