@@ -11,7 +11,16 @@ pub data Place { index: Size, shared: Size }
 
 // Returns a Place for each name, in bytewise order. Equal names keep the order that they came in.
 pub fn sort(names: [Str]) -> List<Place> {
-  // No guard can fail. Each recursion leaves out at least a quarter of its names or runs.
+  // These are `sort_by`'s claims, for the whole of each name just as it was given.
+  claim result.size == names.size and every place in result { place.index < names.size }
+  claim if result.first() is some(first) { first.shared == 0 }
+  claim every at in 1..result.size {
+    (before, after) = (result[at - 1].index, result[at].index)
+    (a, b) = (names[before].bytes, names[after].bytes)
+    (a.less(b) or (a == b and before < after)) and result[at].shared == a.common_prefix(b).size
+  }
+
+  // No guard can fail.
   claim never panics except ["deep recursion"]
   claim terminates
 

@@ -61,6 +61,10 @@ test "any names agree with the plain sort" (names: List<List<u8>>) {
   expect agrees_with_plain(names)
 }
 
+test "any texts agree with the plain sort of their bytes" (texts: List<Text>) {
+  expect pairs(sort(texts.map(text => text[..]))) == plain.sort(texts.map(text => copy text.bytes))
+}
+
 test "closely related names agree with the plain sort" (seed: u64, count: u8) {
   expect agrees_with_plain(relatives(seed, count))
 }
