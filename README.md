@@ -71,7 +71,7 @@ Your text can't be changed, since the sort only borrows it for reading.
 
 **Where the proofs stop.**
 - They cover `sort`, and `sort_by` on lists of bytes. With your own type and `name_of`, `sort_by` runs the same code, but isn't proved again. If your `name_of` panics, so does the sort.
-- They don't cover running out of memory or of stack. The sort recurses in two places, and each level leaves out at least a quarter of the names or the runs.
+- They don't cover running out of memory or of stack. The sort recurses in two places. The plain merge halves its runs at each level, and each turn in the lanes is proved to leave out at least a quarter of the names.
 - They take a parallel loop's passes in order, and rely on Stet to give that result on threads and in vector instructions.
 - `stet add` warns of 67 guards and 2 loops, since it doesn't use the claims that rule those out. Those guards are still checked at run time.
 

@@ -194,6 +194,9 @@ fn finish_lookalikes(names: [[u8]], edit run: [Entry], edit cache: Cache) {
   require run.size >= 2
   proved require are_lookalikes(names, run)
   claim is_resorted(names, old run, run)
+
+  // Each turn has at most three quarters of the names, so no input can make the recursion deep.
+  claim before sort(rests, _) { 4 * rests.size <= 3 * names.size }
   decreases (names.size, 0)
 
   seen = shared_length(run[1].key)
