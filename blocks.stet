@@ -211,6 +211,8 @@ pub fn Blocks.bucket_bounds(self) -> List<Int> {
 }
 
 pub fn Blocks.largest_bucket(self) -> Int {
+  claim every k in 0..@bucket_count { @total(k + 1, @count) - @total(k, @count) <= result }
+
   bounds = @bucket_bounds()
   var largest = 0
   for k in 0..@bucket_count { largest = max(largest, bounds[k + 1] - bounds[k]) }

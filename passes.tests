@@ -70,6 +70,19 @@ test "no bucket is over three times the usual size, even if the input defeats th
   expect pairs(merge_buckets(names, bytes_of, splitters, sorted)) == plain.standard_sort(names)
 }
 
+// The sampled names in one stretch of the order are moved to its start, so no splitter falls in it.
+test "a crowded bucket is split, wherever it is" {
+  (start, width) = (each(0, 1000, 2000), each(3 * 384 + 60, 2000))
+  var names = patterned(:rising)
+  for index in first_sample(names.size, 128) {
+    if start <= index < start + width { names[index] = start.zero_pad(4).into_bytes() }
+  }
+
+  (_, sorted) = sort_blocks(names, bytes_of, 128)
+  bounds = sorted.bucket_bounds()
+  for k in 1..bounds.size { expect bounds[k] - bounds[k - 1] <= 3 * 384 }
+}
+
 test "related names that defeat the sample agree with the plain sort" (
   seed: u64,
   size: SmallSize,
