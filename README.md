@@ -42,9 +42,9 @@ demo/main.stet is a program to start from. To run it: `stet build demo/main.stet
 | One stem and a serial number | 0.40 s | 1.3 s |
 | All the same | 0.07 s | 0.26 s |
 
-Names that have a zero byte before they differ, or that keep parting from each other over many hundreds of bytes, are mostly merged without vectors, and take about three times as long.
+Names that have a zero byte before they differ, or that keep parting from each other over many hundreds of bytes, are mostly merged without vectors, and take about three times as long. Very long names that are built to be read again at each turn in the lanes can take far longer (NOTES.md).
 
-A long list takes about 20 bytes for each name, 16 of which are the result, and some scratch space for each core. For the ten million names that's about 6 MiB a core, and 220 MiB in all on four. The hungriest input that's known takes 14 MiB a core, half of which is the cache of text. The other half grows with the square root of a list that has over 13 million names. A short list's memory is nearly all scratch space: a hundred thousand names take 120 to 350 bytes each.
+A long list takes about 20 bytes for each name, 16 of which are the result, and some scratch space for each core. For the ten million names that's about 7 MiB a core, and 220 MiB in all on four. The hungriest input that's known takes 14 MiB a core, half of which is the cache of text. The other half grows with the square root of a list that has over 13 million names. A short list's memory is nearly all scratch space: a hundred thousand names take 130 to 360 bytes each.
 
 The buckets below are chosen from a sample with a fixed seed. If input defeats that sample, they're chosen again from the sorted blocks, in a way that no input can defeat. That takes about twice as long, and about the same memory. At worst a bucket is three times the usual size.
 
@@ -70,7 +70,7 @@ The buckets below are chosen from a sample with a fixed seed. If input defeats t
 Your text can't be changed, since the sort only borrows it for reading.
 
 **Where the proofs stop.**
-- They cover `sort`, and `sort_by` on lists of bytes. With your own type and `name_of`, `sort_by` runs the same code, but isn't proved again. If your `name_of` panics, so does the sort.
+- They cover `sort`, and `sort_by` on lists of bytes. With your own type and `name_of`, `sort_by` runs the same code. It's only proved again if a claim of yours relies on it, which adds a few minutes to your first `stet prove`. If your `name_of` panics, so does the sort.
 - They don't cover running out of memory or of stack. The sort recurses in two places. The plain merge halves its runs at each level, and each turn in the lanes is proved to leave out at least a quarter of the names.
 - They take a parallel loop's passes in order, and rely on Stet to give that result on threads and in vector instructions.
 - `stet add` warns of 67 guards and 2 loops, since it doesn't use the claims that rule those out. Those guards are still checked at run time.
@@ -78,6 +78,6 @@ Your text can't be changed, since the sort only borrows it for reading.
 **Only tested.**
 - The rest of the memory, against a limit of 21 bytes a name and 16 MiB a core. test/ten_million.stet measures it on ten million names, test/memory.stet on long names, lookalikes and crowded buckets, and test/defeated_sample.stet on input that's built to defeat the sample. The tests also check that such input leaves no bucket over three times the usual size.
 - Which text is left unread: names whose keys settle a merge, the lines before a tie in the lanes, the stem that a group or a bucket shares, and the inside of a long piece. The tests change or hide that text, or look at what was cached. Nothing bounds the total that's read.
-- Real threads. test/core_counts.stet checks every place on 1, 2, 3, 7 and 16 cores.
+- Real threads. test/core_counts.stet checks every place with `STET_CORES` at 1, 2, 3, 7 and 16. The sort gets no more threads than the machine has cores, and so far it has only been run on four.
 
 The tests also compare the sort with a plain insertion sort on generated names, with blocks of many sizes and with arbitrary splits. The times above are measured by the benchmark, and no test checks them.

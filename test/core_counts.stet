@@ -1,5 +1,5 @@
 // Runs itself on several numbers of cores. Only one result passes the checks, so it's the same on
-// all of them.
+// all of them. A count above the machine's own gives no more threads than that one does.
 
 import cores
 import exec
