@@ -18,6 +18,13 @@ type Buckets =
 
 const crowded_size = 62_000
 
+// It takes ten million names for each cache to be used for several buckets, of uneven sizes.
+table count_for(shape: Shape, buckets: Buckets) -> Size {
+  :all_long | _     => 500_000
+  :nested   | :even => 10_000_000
+  _         | _     => 3_000_000
+}
+
 fn main() {
   if Env.get("LOAD") is some(load) {
     [shape, buckets] = load.words().list() else panic("a load is two words")
@@ -48,7 +55,7 @@ fn main() {
 // The lists get all their room at once. One that grew would raise the peak, and leave freed memory
 // for the sort to use unseen.
 fn measure(shape: Shape, buckets: Buckets) {
-  (count, room_per_name) = if shape is :all_long { (1_000_000, 320) } else { (10_000_000, 32) }
+  (count, room_per_name) = (count_for(shape, buckets), if shape is :all_long { 320 } else { 32 })
   var text = ""
   text.reserve(count * room_per_name)
   add_lines(shape, buckets, count, edit text)
