@@ -7,6 +7,38 @@ pub fn pairs(places: [Place]) -> List<(Int, Int)> {
   places.map(place => (place.index, place.shared))
 }
 
+pub fn places_of(given: [(Int, Int)]) -> List<Place> {
+  given.map(((index, shared)) => Place { index, shared })
+}
+
+// A small catalogue, its places, and the same names with a batch after them.
+pub fn list_a() -> List<Str> { ["ethanol", "ethane", "", "ethanol", "methane", "eth"] }
+
+pub fn places_of_a() -> List<Place> { places_of([(2, 0), (5, 0), (1, 3), (0, 5), (3, 7), (4, 0)]) }
+
+pub fn list_b() -> List<Str> { list_a() + ["ethanol", "ethanal", "", "methanol"] }
+
+// Makes a few changes of the kinds that saved places could suffer. Now and then they cancel out.
+pub fn damaged(seed: u64, take places: List<Place>) -> List<Place> {
+  if places.is_empty() { return places }
+
+  var rng = random.new(seed)
+  for _ in 0..=rng.below(3) {
+    at = rng.below(places.size)
+    match rng.below(8) {
+      0 => places[at].index = rng.below(places.size + 2)
+      1 => places[at].index = 1 << 56
+      2 => places[at].shared = rng.below(places[at].shared + 3)
+      3 => places[at].shared = 1 << 56
+      4 => places.swap(at, max(at - 1, 0))
+      5 => rng.shuffle(edit places[at..])
+      else => places.swap(at, rng.below(places.size))
+    }
+  }
+
+  places
+}
+
 // Each name is a prefix of an earlier one, with a few bytes added or changed. So there are many
 // empty names, duplicates, prefixes and long matches. The bytes include both extremes, and both
 // sides of the sign bit.

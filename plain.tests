@@ -37,3 +37,18 @@ pub fn shared(a: [u8], b: [u8]) -> Int {
   while count < a.size and count < b.size and a[count] == b[count] { count += 1 }
   count
 }
+
+pub fn first_wrong(names: [List<u8>], places: [(Int, Int)]) -> Int? {
+  for at, (index, length) in places {
+    if index >= places.size { return at }
+    if at == 0 {
+      if length != 0 { return at }
+    } else {
+      before = places[at - 1].0
+      (a, b) = (names[before], names[index])
+      if not (is_less(a, b) or (a == b and before < index)) or length != shared(a, b) { return at }
+    }
+  }
+
+  none
+}

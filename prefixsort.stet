@@ -1,13 +1,28 @@
 // A stable merge sort for long, nearly identical strings. It remembers how much of each name
 // matches the one before it, so that merges skip those bytes, and it returns those lengths too.
+//
+// The other requests take a list with the places that were returned for it. N places cover the
+// list's first N names, and any later ones are the batch. A position counts places from 0.
 
 pub module
 
+import ./checking
 import ./passes
 
 // One place in the sorted order. `index` is the name's position in the input, and `shared` is the
 // number of leading bytes that it has in common with the name before it, or 0 for the first.
 pub data Place { index: Size, shared: Size }
+
+// Why a request can't use the places that it was given.
+pub type Refusal = | too_many_places
+
+Refusal is Shown {
+  fn text(self) -> LogLine {
+    match self {
+      :too_many_places => "there are more places than names"
+    }
+  }
+}
 
 // Returns a Place for each name, in bytewise order. Equal names keep the order that they came in.
 pub fn sort(names: [Str]) -> List<Place> {
@@ -41,4 +56,16 @@ pub fn sort_by<T: Any>(items: [T], name_of: pure fn(T) -> [u8]) -> List<Place> {
   }
 
   passes.sort(items, name_of, passes.block_size_for(items.size))
+}
+
+// Returns the first position that's wrong, or none if the places are just what sorting the covered
+// names gives. The other requests trust their places, so check doubtful ones with this first.
+pub fn first_wrong(names: [Str], places: [Place]) -> Size? fails Refusal {
+  first_wrong_by(names, places, name => name.bytes)
+}
+
+// Like `first_wrong`, for items of any type.
+pub fn first_wrong_by<T: Any>(items: [T], places: [Place], name_of: pure fn(T) -> [u8]) -> Size?
+    fails Refusal {
+  checking.first_wrong(checking.covered(items, places), name_of, places)
 }

@@ -1,0 +1,36 @@
+// Tests the places that a caller hands back, which may have been damaged or gone out of date.
+
+import ./keys { first_difference, key_at }
+import ./prefixsort { Place, Refusal }
+
+// Returns the items that the places cover, which leaves out the batch.
+pub fn covered<T: Any>(items: [T], places: [Place]) -> [T] fails Refusal {
+  if places.size > items.size { fail :too_many_places }
+  items[..places.size]
+}
+
+pub fn first_wrong<T: Any>(items: [T], name_of: pure fn(T) -> [u8], places: [Place]) -> Size? {
+  for at in 0..places.size {
+    if not is_right(items, name_of, places, at) { return at }
+  }
+
+  none
+}
+
+// The positions before `at` have passed already, so their indexes are in range.
+inline fn is_right<T: Any>(
+  items: [T],
+  name_of: pure fn(T) -> [u8],
+  places: [Place],
+  at: Size,
+) -> Bool {
+  place = places[at]
+  if place.index >= items.size { return false }
+  if at == 0 { return place.shared == 0 }
+
+  earlier = places[at - 1].index
+  (before, name) = (name_of(items[earlier]), name_of(items[place.index]))
+  shared = first_difference(before, name, 0)
+  (before_key, key) = (key_at(before, shared), key_at(name, shared))
+  place.shared == shared and (before_key > key or (before_key == key and earlier < place.index))
+}

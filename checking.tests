@@ -1,0 +1,48 @@
+import ./helpers { damaged, list_a, list_b, pairs, places_of, places_of_a, relatives }
+import ./plain
+
+test "the right places pass, with or without a batch" {
+  expect prefixsort.first_wrong(each(list_a(), list_b()), places_of_a()) is none
+  expect prefixsort.first_wrong(list_a()[..each(0, 6)], []) is none
+}
+
+test "a shared length that isn't exact is wrong" {
+  (at, shared) = each((2, 2), (2, 4), (0, 1))
+  var places = places_of_a()
+  places[at].shared = shared
+  expect prefixsort.first_wrong(list_b(), places) == at
+}
+
+test "equal names out of their order are wrong" {
+  places = places_of([(2, 0), (5, 0), (1, 3), (3, 5), (0, 7), (4, 0)])
+  expect prefixsort.first_wrong(list_b(), places) == 4
+}
+
+test "an index that's in the batch, or repeated, is wrong" {
+  var places = places_of_a()
+  places[5] = Place { index: each(6, 9, 3), shared: each(0, 7) }
+  expect prefixsort.first_wrong(list_b(), places) == 5
+}
+
+test "an edited name is found where the order breaks" {
+  var names = list_a()
+  names[1] = "ethyne"
+  expect prefixsort.first_wrong(names, places_of_a()) == 3
+}
+
+test "the check refuses more places than names" {
+  expect prefixsort.first_wrong(list_a()[..5], places_of_a()) fails :too_many_places
+}
+
+test "damaged places are wrong where the plain check says, unless they're as before" (
+  seed: u64,
+  count: u8,
+) {
+  names = relatives(seed, Int(count) + 2)
+  right = places_of(plain.sort(names[..count]))
+  for places in [right, damaged(seed, right)] {
+    wrong = prefixsort.first_wrong_by(names, places, name => name[..])
+    expect wrong == plain.first_wrong(names, pairs(places))
+    expect (wrong is none) == (places == right)
+  }
+}
