@@ -9,6 +9,17 @@ pub fn covered<T: Any>(items: [T], places: [Place]) -> [T] fails Refusal {
   items[..places.size]
 }
 
+pub inline fn name_at<T: Any>(
+  items: [T],
+  name_of: pure fn(T) -> [u8],
+  places: [Place],
+  at: Size,
+) -> [u8] fails Refusal {
+  index = places[at].index
+  if index >= items.size { fail :index_too_large(at) }
+  name_of(items[index])
+}
+
 pub fn first_wrong<T: Any>(items: [T], name_of: pure fn(T) -> [u8], places: [Place]) -> Size? {
   for at in 0..places.size {
     if not is_right(items, name_of, places, at) { return at }

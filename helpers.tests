@@ -39,6 +39,28 @@ pub fn damaged(seed: u64, take places: List<Place>) -> List<Place> {
   places
 }
 
+// A `name_of` can't change anything, so the tests count its calls by way of this port.
+pub port Reads {
+  note(index: Int) pure
+}
+
+pub data Reader {}
+
+pub Reader is Reads {
+  fn note(self, _index: Int) {}
+}
+
+// Returns the name's bytes, and notes that the item at `index` was read.
+pub fn noted(index: Int, name: Str) -> [u8] {
+  Reads.note(index)
+  name.bytes
+}
+
+// The places of a list in which every name is "ethanol".
+pub fn places_of_ethanol(count: Size) -> List<Place> {
+  List.filled_by(count, index => Place { index, shared: if index == 0 { 0 } else { 7 } })
+}
+
 // Each name is a prefix of an earlier one, with a few bytes added or changed. So there are many
 // empty names, duplicates, prefixes and long matches. The bytes include both extremes, and both
 // sides of the sign bit.

@@ -52,3 +52,18 @@ pub fn first_wrong(names: [List<u8>], places: [(Int, Int)]) -> Int? {
 
   none
 }
+
+// Each lookup returns its range's start and end, and the bytes matched. The names needn't be
+// sorted.
+pub fn find(names: [List<u8>], query: [u8]) -> (Int, Int, Int) {
+  found(names, query, names.count(name => name[..] == query))
+}
+
+pub fn find_prefix(names: [List<u8>], prefix: [u8]) -> (Int, Int, Int) {
+  found(names, prefix, names.count(name => shared(name, prefix) == prefix.size))
+}
+
+fn found(names: [List<u8>], query: [u8], count: Int) -> (Int, Int, Int) {
+  start = names.count(name => is_less(name, query))
+  (start, start + count, names.map(name => shared(name, query)).max() else 0)
+}

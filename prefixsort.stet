@@ -8,18 +8,28 @@ pub module
 
 import ./checking
 import ./passes
+import ./search
 
 // One place in the sorted order. `index` is the name's position in the input, and `shared` is the
 // number of leading bytes that it has in common with the name before it, or 0 for the first.
 pub data Place { index: Size, shared: Size }
 
-// Why a request can't use the places that it was given.
-pub type Refusal = | too_many_places
+// The positions from `start` up to `end`, which is left out.
+pub data Range { start: Size, end: Size }
+
+// A lookup's answer. If no name matches, `range` is empty, and lies where the query would go.
+// `matched` is the most leading bytes that any covered name shares with the query.
+pub data Found { range: Range, matched: Size }
+
+// Why a request can't use the places that it was given. A number is the position of the bad place.
+pub type Refusal = too_many_places | index_too_large(Size) | out_of_order
 
 Refusal is Shown {
   fn text(self) -> LogLine {
     match self {
       :too_many_places => "there are more places than names"
+      :index_too_large(at) => "the index at position {at} isn't below the number of places"
+      :out_of_order => "the places aren't in the order of their names"
     }
   }
 }
@@ -56,6 +66,36 @@ pub fn sort_by<T: Any>(items: [T], name_of: pure fn(T) -> [u8]) -> List<Place> {
   }
 
   passes.sort(items, name_of, passes.block_size_for(items.size))
+}
+
+// Returns the positions of the names that equal `query`, which may be text or bytes.
+pub fn find(names: [Str], places: [Place], query: [u8]) -> Found fails Refusal {
+  find_by(names, places, query, name => name.bytes)
+}
+
+// Like `find`, for items of any type.
+pub fn find_by<T: Any>(
+  items: [T],
+  places: [Place],
+  query: [u8],
+  name_of: pure fn(T) -> [u8],
+) -> Found fails Refusal {
+  search.look_up(checking.covered(items, places), name_of, places, query, :end_of_name)
+}
+
+// Returns the positions of the names that begin with `prefix`, which may be text or bytes.
+pub fn find_prefix(names: [Str], places: [Place], prefix: [u8]) -> Found fails Refusal {
+  find_prefix_by(names, places, prefix, name => name.bytes)
+}
+
+// Like `find_prefix`, for items of any type.
+pub fn find_prefix_by<T: Any>(
+  items: [T],
+  places: [Place],
+  prefix: [u8],
+  name_of: pure fn(T) -> [u8],
+) -> Found fails Refusal {
+  search.look_up(checking.covered(items, places), name_of, places, prefix, :end_of_prefix)
 }
 
 // Returns the first position that's wrong, or none if the places are just what sorting the covered

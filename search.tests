@@ -1,0 +1,92 @@
+import ./helpers {
+  Reader, Reads, damaged, list_a, list_b, noted, places_of, places_of_a, places_of_ethanol,
+  relatives,
+}
+import ./plain
+import ./prefixsort { find, find_by, find_prefix, find_prefix_by }
+
+fn numbers(found: Found) -> (Int, Int, Int) { (found.range.start, found.range.end, found.matched) }
+
+test "a name gives its range, or where it would go, and the batch is left out" {
+  (names, places) = (each(list_a(), list_b()), places_of_a())
+  expect numbers(find(names, places, "ethanol")) == (3, 5, 7)
+  expect numbers(find(names, places, "ethan")) == (2, 2, 5)
+  expect numbers(find(names, places, "ethanoic")) == (3, 3, 6)
+  expect numbers(find(names, places, "")) == (0, 1, 0)
+  expect numbers(find(names, places, "propane")) == (6, 6, 0)
+  expect numbers(find(names, places, "methanol")) == (6, 6, 6)
+}
+
+test "nothing is found in an empty list" {
+  expect numbers(find([], [], "eth")) == (0, 0, 0)
+  expect numbers(find_prefix([], [], each("", "eth"))) == (0, 0, 0)
+}
+
+test "a prefix gives the names that begin with it" {
+  (names, places) = (each(list_a(), list_b()), places_of_a())
+  expect numbers(find_prefix(names, places, "eth")) == (1, 5, 3)
+  expect numbers(find_prefix(names, places, "ethan")) == (2, 5, 5)
+  expect numbers(find_prefix(names, places, "")) == (0, 6, 0)
+  expect numbers(find_prefix(names, places, "ethanols")) == (5, 5, 7)
+}
+
+test "a prefix can end in the greatest byte, or in a zero" {
+  names: List<List<u8>> = [[0xFF], [0xFF, 0xFF], [0xFE, 0xFF], [0xFF, 0], [0xFE]]
+  places = prefixsort.sort_by(names, name => name[..])
+  expect numbers(find_prefix_by(names, places, [0xFF], name => name[..])) == (2, 5, 1)
+  expect numbers(find_prefix_by(names, places, [0xFE, 0xFF], name => name[..])) == (1, 2, 2)
+  expect numbers(find_prefix_by(names, places, [0xFF, 0], name => name[..])) == (3, 4, 2)
+}
+
+test "a lookup refuses more places than names" {
+  expect find(list_a()[..5], places_of_a(), "eth") fails :too_many_places
+  expect find_prefix(list_a()[..5], places_of_a(), each("", "eth")) fails :too_many_places
+}
+
+test "a lookup refuses an index that would lead it into the batch" {
+  var places = places_of_a()
+  places[5].index = 6
+  expect find(list_b(), places, "methane") fails :index_too_large(5)
+}
+
+test "a lookup refuses a name that's too short to lie between its neighbours" {
+  var names = ["ethanal", "ethane", "ethanol", "ethene", "ethyl", "ethyne"]
+  places = prefixsort.sort(names)
+  names[2] = "e"
+  expect find(names, places, "ethanol") fails :out_of_order
+}
+
+test "lookups agree with the plain ones" (seed: u64, count: u8) {
+  names = relatives(seed, Int(count) + 10)
+  places = places_of(plain.sort(names[..count]))
+  for query in names.last_items(20) {
+    expect numbers(find_by(names, places, query, name => name[..]))
+      == plain.find(names[..count], query)
+    expect numbers(find_prefix_by(names, places, query, name => name[..]))
+      == plain.find_prefix(names[..count], query)
+  }
+}
+
+test "with damaged places, a lookup refuses or gives a range of them" (seed: u64, count: u8) {
+  names = relatives(seed, count)
+  places = damaged(seed, places_of(plain.sort(names)))
+  for query in names {
+    for end in [Edge.end_of_name, :end_of_prefix] {
+      found = look_up(names, name => name[..], places, query, end) catch _ { continue }
+      expect found.range.start <= found.range.end <= places.size and found.matched <= query.size
+    }
+  }
+}
+
+test "a lookup in ten million names reads at most 100, even if they all match"
+    with Reads = Reader {} {
+  count = 10_000_100
+  (items, places) = (List.filled_by(count, index => index), places_of_ethanol(count))
+  expect numbers(find_by(items, places, "ethanol", index => noted(index, "ethanol")))
+    == (0, count, 7)
+  reads = Reads.note.calls.size
+  expect 0 < reads <= 100
+  expect numbers(find_prefix_by(items, places, "eth", index => noted(index, "ethanol")))
+    == (0, count, 3)
+  expect 0 < Reads.note.calls.size - reads <= 100
+}
