@@ -67,3 +67,14 @@ fn found(names: [List<u8>], query: [u8], count: Int) -> (Int, Int, Int) {
   start = names.count(name => is_less(name, query))
   (start, start + count, names.map(name => shared(name, query)).max() else 0)
 }
+
+// Returns the start and end of each repeated name's range.
+pub fn duplicates(names: [List<u8>]) -> List<(Int, Int)> {
+  var ranges = List<(Int, Int)>()
+  for name in names {
+    (start, end, _) = find(names, name)
+    if end - start > 1 { ranges.push_unique((start, end)) }
+  }
+
+  ranges.sorted()
+}

@@ -8,6 +8,7 @@ pub module
 
 import ./checking
 import ./passes
+import ./repeats
 import ./search
 
 // One place in the sorted order. `index` is the name's position in the input, and `shared` is the
@@ -96,6 +97,20 @@ pub fn find_prefix_by<T: Any>(
   name_of: pure fn(T) -> [u8],
 ) -> Found fails Refusal {
   search.look_up(checking.covered(items, places), name_of, places, prefix, :end_of_prefix)
+}
+
+// Returns the whole range of each name that occurs more than once, in order.
+pub fn duplicates(names: [Str], places: [Place]) -> List<Range> fails Refusal {
+  duplicates_by(names, places, name => name.bytes)
+}
+
+// Like `duplicates`, for items of any type.
+pub fn duplicates_by<T: Any>(
+  items: [T],
+  places: [Place],
+  name_of: pure fn(T) -> [u8],
+) -> List<Range> fails Refusal {
+  repeats.list(checking.covered(items, places), name_of, places)
 }
 
 // Returns the first position that's wrong, or none if the places are just what sorting the covered
