@@ -1,5 +1,6 @@
 // Tests the places that a caller hands back, which may have been damaged or gone out of date.
 
+import bitset { BitSet }
 import ./keys { first_difference, key_at }
 import ./prefixsort { Place, Refusal }
 
@@ -18,6 +19,15 @@ pub inline fn name_at<T: Any>(
   index = places[at].index
   if index >= items.size { fail :index_too_large(at) }
   name_of(items[index])
+}
+
+// Fails unless the places have each index once. It reads no names.
+pub fn refuse_bad_indexes(places: [Place]) fails Refusal {
+  var seen = BitSet()
+  for at, place in places {
+    if place.index >= places.size { fail :index_too_large(at) }
+    if not seen.add(place.index) { fail :index_repeated(at) }
+  }
 }
 
 pub fn first_wrong<T: Any>(items: [T], name_of: pure fn(T) -> [u8], places: [Place]) -> Size? {

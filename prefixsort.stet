@@ -6,6 +6,7 @@
 
 pub module
 
+import ./adding
 import ./checking
 import ./passes
 import ./repeats
@@ -23,13 +24,14 @@ pub data Range { start: Size, end: Size }
 pub data Found { range: Range, matched: Size }
 
 // Why a request can't use the places that it was given. A number is the position of the bad place.
-pub type Refusal = too_many_places | index_too_large(Size) | out_of_order
+pub type Refusal = too_many_places | index_too_large(Size) | index_repeated(Size) | out_of_order
 
 Refusal is Shown {
   fn text(self) -> LogLine {
     match self {
       :too_many_places => "there are more places than names"
       :index_too_large(at) => "the index at position {at} isn't below the number of places"
+      :index_repeated(at) => "the index at position {at} is also at an earlier one"
       :out_of_order => "the places aren't in the order of their names"
     }
   }
@@ -67,6 +69,17 @@ pub fn sort_by<T: Any>(items: [T], name_of: pure fn(T) -> [u8]) -> List<Place> {
   }
 
   passes.sort(items, name_of, passes.block_size_for(items.size))
+}
+
+// Adds the batch, and returns the places that sorting the whole list would.
+pub fn add(names: [Str], places: [Place]) -> List<Place> fails Refusal {
+  add_by(names, places, name => name.bytes)
+}
+
+// Like `add`, for items of any type.
+pub fn add_by<T: Any>(items: [T], places: [Place], name_of: pure fn(T) -> [u8]) -> List<Place>
+    fails Refusal {
+  adding.add(items, name_of, places)
 }
 
 // Returns the positions of the names that equal `query`, which may be text or bytes.
