@@ -1,8 +1,13 @@
 // Tests the places that a caller hands back, which may have been damaged or gone out of date.
 
 import bitset { BitSet }
+import parallel
 import ./keys { first_difference, key_at }
 import ./prefixsort { Place, Refusal }
+
+// Nearly every name that the check reads is a cache miss, so the cores share the places in
+// stretches of this size.
+const stretch_size = 4096
 
 // Returns the items that the places cover, which leaves out the batch.
 pub fn covered<T: Any>(items: [T], places: [Place]) -> [T] fails Refusal {
@@ -31,14 +36,37 @@ pub fn refuse_bad_indexes(places: [Place]) fails Refusal {
 }
 
 pub fn first_wrong<T: Any>(items: [T], name_of: pure fn(T) -> [u8], places: [Place]) -> Size? {
-  for at in 0..places.size {
+  firsts = parallel.filled_by(places.size.ceil_div(stretch_size), k => {
+    first_wrong_in(
+      items,
+      name_of,
+      places,
+      k * stretch_size,
+      min((k + 1) * stretch_size, places.size),
+    )
+  })
+
+  for first in firsts {
+    if first is not none { return first }
+  }
+
+  none
+}
+
+fn first_wrong_in<T: Any>(
+  items: [T],
+  name_of: pure fn(T) -> [u8],
+  places: [Place],
+  start: Size,
+  end: Size,
+) -> Size? {
+  for at in start..end {
     if not is_right(items, name_of, places, at) { return at }
   }
 
   none
 }
 
-// The positions before `at` have passed already, so their indexes are in range.
 inline fn is_right<T: Any>(
   items: [T],
   name_of: pure fn(T) -> [u8],
@@ -49,7 +77,10 @@ inline fn is_right<T: Any>(
   if place.index >= items.size { return false }
   if at == 0 { return place.shared == 0 }
 
+  // The place before may be in another stretch, so it needn't have passed.
   earlier = places[at - 1].index
+  if earlier >= items.size { return false }
+
   (before, name) = (name_of(items[earlier]), name_of(items[place.index]))
   shared = first_difference(before, name, 0)
   (before_key, key) = (key_at(before, shared), key_at(name, shared))

@@ -1,4 +1,6 @@
-import ./helpers { damaged, list_a, list_b, pairs, places_of, places_of_a, relatives }
+import ./helpers {
+  damaged, list_a, list_b, pairs, places_of, places_of_a, places_of_ethanol, relatives,
+}
 import ./plain
 
 test "the right places pass, with or without a batch" {
@@ -44,5 +46,16 @@ test "damaged places are wrong where the plain check says, unless they're as bef
     wrong = prefixsort.first_wrong_by(names, places, name => name[..])
     expect wrong == plain.first_wrong(names, pairs(places))
     expect (wrong is none) == (places == right)
+  }
+}
+
+test "the first wrong position is found on either side of a stretch's end" {
+  count = 2 * stretch_size + 1
+  names: List<Str> = List.filled(count, "ethanol")
+  var places = places_of_ethanol(count)
+  expect prefixsort.first_wrong(names, places) is none
+  for at in [count - 1, count - 2, stretch_size, stretch_size - 1, 0] {
+    places[at].index = count
+    expect prefixsort.first_wrong(names, places) == at
   }
 }
