@@ -8,7 +8,9 @@ import ./prefixsort { Place, Refusal, sort_by }
 import ./search { Gap }
 
 // A batch that's more than one part in this many of the whole list is sorted afresh with the rest.
-const parts_per_batch = 16
+// Inserting takes several more words for each new name, and this keeps those within the sort's
+// limit on memory.
+pub const parts_per_batch = 16
 
 pub fn add<T: Any>(items: [T], name_of: pure fn(T) -> [u8], places: [Place]) -> List<Place>
     fails Refusal {

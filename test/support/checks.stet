@@ -20,19 +20,19 @@ pub fn check(load: Str, names: [Str]) {
   (growth, time) = (peak_memory() - peak_before, Clock.monotonic() - start)
   Console.print("{count} {load}: {time.ms()} ms, and the peak grew by {growth >> 20} MiB")
 
-  if growth > count * bytes_per_name + cores.count() * bytes_per_core {
-    fail Fault { load, what: "the sort took too much memory" }
-  }
+  if growth > memory_limit(count) { fail Fault { load, what: "the sort took too much memory" } }
 
   if find_fault(names, places) is some(what) { fail Fault { load, what } }
 }
 
-fn peak_memory() -> Int {
+pub fn memory_limit(count: Size) -> Int { count * bytes_per_name + cores.count() * bytes_per_core }
+
+pub fn peak_memory() -> Int {
   :ok(_, _, peak) = Process.resource_usage() else panic("the system reports peak memory")
   peak
 }
 
-fn find_fault(names: [Str], places: [Place]) -> Text? {
+pub fn find_fault(names: [Str], places: [Place]) -> Text? {
   if places.size != names.size { return "{places.size} places for {names.size} names" }
 
   var is_seen = List.filled(names.size, false)
