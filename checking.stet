@@ -3,11 +3,41 @@
 import bitset { BitSet }
 import parallel
 import ./keys { first_difference, key_at }
+import ./order { names_of, precedes, shared_size }
 import ./prefixsort { Place, Refusal }
 
 // Nearly every name that the check reads is a cache miss, so the cores share the places in
 // stretches of this size.
 const stretch_size = 4096
+
+// Whether a position's index is a name's, its name follows the one before, and its length is exact.
+pub spec fn is_right_at(names: [[u8]], places: [Place], at: Int) -> Bool {
+  0 <= at < places.size
+    and places[at].index < names.size
+    and if at == 0 {
+      places[at].shared == 0
+    } else {
+      precedes(names, places[at - 1].index, places[at].index)
+        and places[at].shared == shared_size(names[places[at - 1].index], names[places[at].index])
+    }
+}
+
+// Whether `found` is the first wrong position from `start` up to `end`, or none if there isn't one.
+pub spec fn is_first_wrong(
+  names: [[u8]],
+  places: [Place],
+  start: Int,
+  end: Int,
+  found: Size?,
+) -> Bool {
+  if found is some(wrong) {
+    start <= wrong < end
+      and not is_right_at(names, places, wrong)
+      and every at in start..wrong { is_right_at(names, places, at) }
+  } else {
+    every at in start..end { is_right_at(names, places, at) }
+  }
+}
 
 // Returns the items that the places cover, which leaves out the batch.
 pub fn covered<T: Any>(items: [T], places: [Place]) -> [T] fails Refusal {
@@ -36,6 +66,9 @@ pub fn refuse_bad_indexes(places: [Place]) fails Refusal {
 }
 
 pub fn first_wrong<T: Any>(items: [T], name_of: pure fn(T) -> [u8], places: [Place]) -> Size? {
+  spec names = names_of(items, name_of)
+  claim is_first_wrong(names, places, 0, places.size, result)
+
   firsts = parallel.filled_by(places.size.ceil_div(stretch_size), k => {
     first_wrong_in(
       items,
@@ -46,7 +79,9 @@ pub fn first_wrong<T: Any>(items: [T], name_of: pure fn(T) -> [u8], places: [Pla
     )
   })
 
-  for first in firsts {
+  for k, first in firsts {
+    invariant every at in 0..min(k * stretch_size, places.size) { is_right_at(names, places, at) }
+
     if first is not none { return first }
   }
 
@@ -60,6 +95,9 @@ fn first_wrong_in<T: Any>(
   start: Size,
   end: Size,
 ) -> Size? {
+  require end <= places.size
+  claim is_first_wrong(names_of(items, name_of), places, start, end, result)
+
   for at in start..end {
     if not is_right(items, name_of, places, at) { return at }
   }
@@ -73,6 +111,9 @@ inline fn is_right<T: Any>(
   places: [Place],
   at: Size,
 ) -> Bool {
+  require at < places.size
+  claim result == is_right_at(names_of(items, name_of), places, at)
+
   place = places[at]
   if place.index >= items.size { return false }
   if at == 0 { return place.shared == 0 }

@@ -7,7 +7,8 @@
 pub module
 
 import ./adding
-import ./checking
+import ./checking { is_first_wrong }
+import ./order { names_of }
 import ./passes
 import ./repeats
 import ./search
@@ -37,6 +38,9 @@ Refusal is Shown {
   }
 }
 
+// The `name_of` for text. Each closure would get its own copy of the sort, and of its proofs.
+inline fn bytes_of(name: Str) -> [u8] { name.bytes }
+
 // Returns a Place for each name, in bytewise order. Equal names keep the order that they came in.
 pub fn sort(names: [Str]) -> List<Place> {
   // These are `sort_by`'s claims, for the whole of each name just as it was given.
@@ -52,7 +56,7 @@ pub fn sort(names: [Str]) -> List<Place> {
   claim never panics except ["deep recursion"]
   claim terminates
 
-  sort_by(names, name => name.bytes)
+  sort_by(names, bytes_of)
 }
 
 // Like `sort`, for items of any type. `name_of` lends an item's name, which can be any bytes.
@@ -73,7 +77,7 @@ pub fn sort_by<T: Any>(items: [T], name_of: pure fn(T) -> [u8]) -> List<Place> {
 
 // Adds the batch, and returns the places that sorting the whole list would.
 pub fn add(names: [Str], places: [Place]) -> List<Place> fails Refusal {
-  add_by(names, places, name => name.bytes)
+  add_by(names, places, bytes_of)
 }
 
 // Like `add`, for items of any type.
@@ -84,7 +88,7 @@ pub fn add_by<T: Any>(items: [T], places: [Place], name_of: pure fn(T) -> [u8]) 
 
 // Returns the positions of the names that equal `query`, which may be text or bytes.
 pub fn find(names: [Str], places: [Place], query: [u8]) -> Found fails Refusal {
-  find_by(names, places, query, name => name.bytes)
+  find_by(names, places, query, bytes_of)
 }
 
 // Like `find`, for items of any type.
@@ -99,7 +103,7 @@ pub fn find_by<T: Any>(
 
 // Returns the positions of the names that begin with `prefix`, which may be text or bytes.
 pub fn find_prefix(names: [Str], places: [Place], prefix: [u8]) -> Found fails Refusal {
-  find_prefix_by(names, places, prefix, name => name.bytes)
+  find_prefix_by(names, places, prefix, bytes_of)
 }
 
 // Like `find_prefix`, for items of any type.
@@ -114,7 +118,7 @@ pub fn find_prefix_by<T: Any>(
 
 // Returns the whole range of each name that occurs more than once, in order.
 pub fn duplicates(names: [Str], places: [Place]) -> List<Range> fails Refusal {
-  duplicates_by(names, places, name => name.bytes)
+  duplicates_by(names, places, bytes_of)
 }
 
 // Like `duplicates`, for items of any type.
@@ -129,11 +133,19 @@ pub fn duplicates_by<T: Any>(
 // Returns the first position that's wrong, or none if the places are just what sorting the covered
 // names gives. The other requests trust their places, so check doubtful ones with this first.
 pub fn first_wrong(names: [Str], places: [Place]) -> Size? fails Refusal {
-  first_wrong_by(names, places, name => name.bytes)
+  claim never panics
+  claim terminates
+
+  first_wrong_by(names, places, bytes_of)
 }
 
 // Like `first_wrong`, for items of any type.
 pub fn first_wrong_by<T: Any>(items: [T], places: [Place], name_of: pure fn(T) -> [u8]) -> Size?
     fails Refusal {
+  claim fails == (places.size > items.size)
+  claim if succeeds {
+    is_first_wrong(names_of(items[..places.size], name_of), places, 0, places.size, result)
+  }
+
   checking.first_wrong(checking.covered(items, places), name_of, places)
 }

@@ -1,8 +1,12 @@
-// The sort's rules for any bytes, and not only for text. This file is only here for its proofs, and
-// isn't compiled.
+// The package's rules for any bytes, and not only for text. This file is only here for its proofs,
+// and isn't compiled.
 
 import ./order { precedes }
-import ./prefixsort { Place }
+import ./passes { is_sorted }
+import ./prefixsort { Place, Refusal }
+import ./sorted
+
+fn bytes_of(name: List<u8>) -> [u8] { name }
 
 // A generic function is proved for the types and closures that it's given. This call covers
 // `sort_by`'s claims for names of any bytes.
@@ -18,10 +22,31 @@ pub fn sort_bytes(names: [List<u8>]) -> List<Place> {
     every i in 0..j { precedes(names, result[i].index, result[j].index) }
   }
 
+  claim is_sorted(names, result)
   claim never panics except ["deep recursion"]
   claim terminates
 
-  places = prefixsort.sort_by(names, name => name[..])
+  places = prefixsort.sort_by(names, bytes_of)
   proof pigeonhole_in_range(places, place => place.index, 0, names.size)
   places
+}
+
+// The check passes the places that sorting the covered names gives, and no others.
+pub fn check_bytes(names: [List<u8>], places: [Place]) -> Size? fails Refusal {
+  claim fails == (places.size > names.size)
+  claim if succeeds {
+    (result is none) == (places == sort_bytes(names[..places.size]))
+  }
+
+  claim never panics
+  claim terminates
+
+  wrong = prefixsort.first_wrong_by(names, places, bytes_of)
+  spec covered = names[..places.size]
+  prove (wrong is none) == is_sorted(covered, places)
+  prove if wrong is none { places == sort_bytes(covered) } by {
+    sorted.are_unique(covered, places, sort_bytes(covered))
+  }
+
+  wrong
 }

@@ -1,0 +1,47 @@
+// What follows from places being right, for the proofs of the requests that take them. None of this
+// is compiled.
+
+import ./order { precedes }
+import ./passes { is_sorted }
+import ./prefixsort { Place }
+
+pub proof fn are_ordered(names: [[u8]], places: [Place]) {
+  require is_sorted(names, places)
+  claim every j in 0..places.size {
+    every i in 0..j { precedes(names, places[i].index, places[j].index) }
+  }
+}
+
+pub proof fn have_each_name(names: [[u8]], places: [Place]) {
+  require is_sorted(names, places)
+  claim every index in 0..names.size {
+    any place in places { place.index == index }
+  }
+
+  are_ordered(names, places)
+  pigeonhole_in_range(places, place => place.index, 0, names.size)
+}
+
+// A list of names has only one list of right places.
+pub proof fn are_unique(names: [[u8]], a: [Place], b: [Place]) {
+  require is_sorted(names, a), is_sorted(names, b)
+  claim a == b
+
+  agree_up_to(names, a, b, names.size)
+}
+
+proof fn agree_up_to(names: [[u8]], a: [Place], b: [Place], end: Int) {
+  require is_sorted(names, a), is_sorted(names, b), 0 <= end <= names.size
+  claim every at in 0..end { a[at].index == b[at].index }
+  decreases end
+
+  if end > 0 {
+    agree_up_to(names, a, b, end - 1)
+    are_ordered(names, a)
+    are_ordered(names, b)
+    have_each_name(names, a)
+    have_each_name(names, b)
+    prove any place in b { place.index == a[end - 1].index }
+    prove any place in a { place.index == b[end - 1].index }
+  }
+}
