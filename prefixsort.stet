@@ -9,9 +9,9 @@ pub module
 import ./adding
 import ./checking { is_first_wrong }
 import ./order { names_of }
-import ./passes
+import ./passes { is_sorted }
 import ./repeats
-import ./search
+import ./search { is_best_match }
 
 // One place in the sorted order. `index` is the name's position in the input, and `shared` is the
 // number of leading bytes that it has in common with the name before it, or 0 for the first.
@@ -88,6 +88,9 @@ pub fn add_by<T: Any>(items: [T], places: [Place], name_of: pure fn(T) -> [u8]) 
 
 // Returns the positions of the names that equal `query`, which may be text or bytes.
 pub fn find(names: [Str], places: [Place], query: [u8]) -> Found fails Refusal {
+  claim never panics
+  claim terminates
+
   find_by(names, places, query, bytes_of)
 }
 
@@ -98,11 +101,29 @@ pub fn find_by<T: Any>(
   query: [u8],
   name_of: pure fn(T) -> [u8],
 ) -> Found fails Refusal {
+  claim if places.size > items.size { fails :too_many_places }
+  claim if places.size <= items.size {
+    names = names_of(items[..places.size], name_of)
+    if is_sorted(names, places) {
+      succeeds
+        and result.range.start <= result.range.end <= places.size
+        and is_best_match(names, query, result.matched)
+        and every at, place in places {
+          name = names[place.index]
+          (at < result.range.start) == name.less(query)
+            and (result.range.start <= at < result.range.end) == (name == query)
+        }
+    }
+  }
+
   search.look_up(checking.covered(items, places), name_of, places, query, :end_of_name)
 }
 
 // Returns the positions of the names that begin with `prefix`, which may be text or bytes.
 pub fn find_prefix(names: [Str], places: [Place], prefix: [u8]) -> Found fails Refusal {
+  claim never panics
+  claim terminates
+
   find_prefix_by(names, places, prefix, bytes_of)
 }
 
@@ -113,6 +134,21 @@ pub fn find_prefix_by<T: Any>(
   prefix: [u8],
   name_of: pure fn(T) -> [u8],
 ) -> Found fails Refusal {
+  claim if places.size > items.size { fails :too_many_places }
+  claim if places.size <= items.size {
+    names = names_of(items[..places.size], name_of)
+    if is_sorted(names, places) {
+      succeeds
+        and result.range.start <= result.range.end <= places.size
+        and is_best_match(names, prefix, result.matched)
+        and every at, place in places {
+          name = names[place.index]
+          (at < result.range.start) == name.less(prefix)
+            and (result.range.start <= at < result.range.end) == (name.starts_with(prefix))
+        }
+    }
+  }
+
   search.look_up(checking.covered(items, places), name_of, places, prefix, :end_of_prefix)
 }
 

@@ -3,7 +3,7 @@
 
 import ./order { precedes }
 import ./passes { is_sorted }
-import ./prefixsort { Place, Refusal }
+import ./prefixsort { Found, Place, Refusal }
 import ./sorted
 
 fn bytes_of(name: List<u8>) -> [u8] { name }
@@ -49,4 +49,19 @@ pub fn check_bytes(names: [List<u8>], places: [Place]) -> Size? fails Refusal {
   }
 
   wrong
+}
+
+// These calls cover the lookups' claims for names of any bytes.
+pub fn find_bytes(names: [List<u8>], places: [Place], query: [u8]) -> Found fails Refusal {
+  claim never panics
+  claim terminates
+
+  prefixsort.find_by(names, places, query, bytes_of)
+}
+
+pub fn find_prefix_bytes(names: [List<u8>], places: [Place], prefix: [u8]) -> Found fails Refusal {
+  claim never panics
+  claim terminates
+
+  prefixsort.find_prefix_by(names, places, prefix, bytes_of)
 }

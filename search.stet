@@ -1,8 +1,13 @@
 // Finds where a name belongs among sorted places, by binary search.
 
+part proofs/search
+
 import ./checking { name_at }
 import ./keys { first_difference }
+import ./order { names_of, shared_size }
+import ./passes { is_sorted }
 import ./prefixsort { Found, Place, Range, Refusal }
+import ./sorted
 
 // Which side of a query's matches to search for.
 pub type Edge =
@@ -14,6 +19,58 @@ pub type Edge =
 // of it. That's 0 where there's no name.
 pub data Gap { at: Size, shared_before: Size, shared_after: Size }
 
+// Whether a name lies before this edge of the query's matches.
+pub spec fn goes_before(edge: Edge, name: [u8], query: [u8]) -> Bool {
+  name.less(query)
+    or (edge is :end_of_name and name == query)
+    or (edge is :end_of_prefix and name.starts_with(query))
+}
+
+// Whether the name just before `at` is before the edge, and shares this much with the query.
+pub spec fn is_floor(
+  names: [[u8]],
+  places: [Place],
+  query: [u8],
+  edge: Edge,
+  at: Int,
+  shared: Int,
+) -> Bool {
+  if at == 0 { return shared == 0 }
+
+  0 < at <= places.size
+    and places[at - 1].index < names.size
+    and goes_before(edge, names[places[at - 1].index], query)
+    and shared == shared_size(names[places[at - 1].index], query)
+}
+
+// Whether the name at `at` is past the edge, and shares this much with the query.
+pub spec fn is_ceiling(
+  names: [[u8]],
+  places: [Place],
+  query: [u8],
+  edge: Edge,
+  at: Int,
+  shared: Int,
+) -> Bool {
+  if at == places.size { return shared == 0 }
+
+  0 <= at < places.size
+    and places[at].index < names.size
+    and not goes_before(edge, names[places[at].index], query)
+    and shared == shared_size(names[places[at].index], query)
+}
+
+pub spec fn is_gap(names: [[u8]], places: [Place], query: [u8], edge: Edge, gap: Gap) -> Bool {
+  is_floor(names, places, query, edge, gap.at, gap.shared_before)
+    and is_ceiling(names, places, query, edge, gap.at, gap.shared_after)
+}
+
+// Whether `matched` is the most bytes that any name shares with the query, or 0 with no names.
+pub spec fn is_best_match(names: [[u8]], query: [u8], matched: Int) -> Bool {
+  (every name in names { shared_size(name, query) <= matched })
+    and (matched == 0 or any name in names { shared_size(name, query) == matched })
+}
+
 pub fn look_up<T: Any>(
   items: [T],
   name_of: pure fn(T) -> [u8],
@@ -21,8 +78,23 @@ pub fn look_up<T: Any>(
   query: [u8],
   end: Edge,
 ) -> Found fails Refusal {
+  spec names = names_of(items, name_of)
+  claim if is_sorted(names, places) {
+    succeeds
+      and result.range.start <= places.size
+      and result.range.end <= places.size
+      and is_best_match(names, query, result.matched)
+      and every at, place in places {
+        (at < result.range.start) == goes_before(:start, names[place.index], query)
+          and (at < result.range.end) == goes_before(end, names[place.index], query)
+      }
+  }
+
   first = find_gap(items, name_of, places, query, :start)
   last = find_gap(items, name_of, places, query, end)
+  proof gap_divides(names, places, query, :start, first)
+  proof gap_divides(names, places, query, end, last)
+  proof neighbours_match_best(names, places, query, first)
 
   // No name shares more with the query than one of the two that it would go between.
   matched = max(first.shared_before, first.shared_after)
@@ -37,13 +109,37 @@ pub fn find_gap<T: Any>(
   query: [u8],
   edge: Edge,
 ) -> Gap fails Refusal {
+  spec names = names_of(items, name_of)
+  claim if succeeds { result.at <= places.size }
+  claim if is_sorted(names, places) { succeeds and is_gap(names, places, query, edge, result) }
+
   var low: Size = 0, high: Size = places.size, shared_before: Size = 0, shared_after: Size = 0
   while low < high {
+    invariant low <= high <= places.size
+      and shared_before <= query.size
+      and shared_after <= query.size
+    invariant if is_sorted(names, places) {
+      is_floor(names, places, query, edge, low, shared_before)
+        and is_ceiling(names, places, query, edge, high, shared_after)
+    }
+
     middle = (low + high) / 2
     name = name_at(items, name_of, places, middle)
 
     // A name between two others begins with the bytes that both of them share with the query.
     known = min(shared_before, shared_after)
+    prove if is_sorted(names, places) { known <= shared_size(name, query) } by {
+      sorted.are_ordered(names, places)
+      if 0 < low and high < places.size {
+        shares_what_both_sides_do(
+          names[places[low - 1].index],
+          name,
+          names[places[high].index],
+          query,
+        )
+      }
+    }
+
     if name.size < known { fail :out_of_order }
 
     shared = first_difference(name, query, known)
@@ -61,6 +157,9 @@ pub fn find_gap<T: Any>(
 
 // `shared` is where the name first differs from the query.
 inline fn is_before(edge: Edge, name: [u8], query: [u8], shared: Size) -> Bool {
+  require shared <= name.size, shared <= query.size
+  claim if shared == shared_size(name, query) { result == goes_before(edge, name, query) }
+
   if shared < query.size { return shared == name.size or name[shared] < query[shared] }
 
   match edge {
