@@ -10,7 +10,7 @@ import ./adding
 import ./checking { is_first_wrong }
 import ./order { names_of }
 import ./passes { is_sorted }
-import ./repeats
+import ./repeats { are_repeats }
 import ./search { is_best_match }
 
 // One place in the sorted order. `index` is the name's position in the input, and `shared` is the
@@ -154,6 +154,9 @@ pub fn find_prefix_by<T: Any>(
 
 // Returns the whole range of each name that occurs more than once, in order.
 pub fn duplicates(names: [Str], places: [Place]) -> List<Range> fails Refusal {
+  claim never panics
+  claim terminates
+
   duplicates_by(names, places, bytes_of)
 }
 
@@ -163,6 +166,12 @@ pub fn duplicates_by<T: Any>(
   places: [Place],
   name_of: pure fn(T) -> [u8],
 ) -> List<Range> fails Refusal {
+  claim if places.size > items.size { fails :too_many_places }
+  claim if places.size <= items.size {
+    names = names_of(items[..places.size], name_of)
+    if is_sorted(names, places) { succeeds and are_repeats(names, places, places.size, result) }
+  }
+
   repeats.list(checking.covered(items, places), name_of, places)
 }
 

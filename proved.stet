@@ -3,7 +3,7 @@
 
 import ./order { precedes }
 import ./passes { is_sorted }
-import ./prefixsort { Found, Place, Refusal }
+import ./prefixsort { Found, Place, Range, Refusal }
 import ./sorted
 
 fn bytes_of(name: List<u8>) -> [u8] { name }
@@ -51,7 +51,7 @@ pub fn check_bytes(names: [List<u8>], places: [Place]) -> Size? fails Refusal {
   wrong
 }
 
-// These calls cover the lookups' claims for names of any bytes.
+// These calls cover the claims of the lookups and of the duplicates, for names of any bytes.
 pub fn find_bytes(names: [List<u8>], places: [Place], query: [u8]) -> Found fails Refusal {
   claim never panics
   claim terminates
@@ -64,4 +64,11 @@ pub fn find_prefix_bytes(names: [List<u8>], places: [Place], prefix: [u8]) -> Fo
   claim terminates
 
   prefixsort.find_prefix_by(names, places, prefix, bytes_of)
+}
+
+pub fn duplicate_bytes(names: [List<u8>], places: [Place]) -> List<Range> fails Refusal {
+  claim never panics
+  claim terminates
+
+  prefixsort.duplicates_by(names, places, bytes_of)
 }

@@ -5,6 +5,11 @@ import ./order { precedes }
 import ./passes { is_sorted }
 import ./prefixsort { Place }
 
+// The name at a position, or an empty one if wrong places have none there.
+pub spec fn name_in(names: [[u8]], places: [Place], at: Int) -> [u8] {
+  if 0 <= at < places.size and places[at].index < names.size { names[places[at].index] } else { [] }
+}
+
 pub proof fn are_ordered(names: [[u8]], places: [Place]) {
   require is_sorted(names, places)
   claim every j in 0..places.size {
