@@ -2,10 +2,15 @@
 // each new name's gap among the old places, and the old places are copied around the new ones. Only
 // the searches read any old names.
 
+part proofs/adding
+
 import parallel
-import ./checking
+import ./checking { is_right_at }
+import ./order { names_of, precedes, shared_size }
+import ./passes { is_sorted }
 import ./prefixsort { Place, Refusal, sort_by }
-import ./search { Gap }
+import ./search { Gap, is_gap }
+import ./sorted { has_each_once }
 
 // A batch that's more than one part in this many of the whole list is sorted afresh with the rest.
 // Inserting takes several more words for each new name, and this keeps those within the sort's
@@ -14,44 +19,103 @@ pub const parts_per_batch = 16
 
 pub fn add<T: Any>(items: [T], name_of: pure fn(T) -> [u8], places: [Place]) -> List<Place>
     fails Refusal {
+  spec names = names_of(items, name_of)
+  claim if places.size > items.size { fails :too_many_places }
+  claim if succeeds {
+    has_each_once(places) and result.size == items.size and has_each_once(result)
+  }
+
+  claim if places.size <= items.size and is_sorted(names[..places.size], places) {
+    succeeds and is_sorted(names, result)
+  }
+
   old_items = checking.covered(items, places)
+  prove if is_sorted(names[..places.size], places) { has_each_once(places) } by {
+    sorted.are_ordered(names[..places.size], places)
+  }
+
   checking.refuse_bad_indexes(places)
-  if items.size - old_items.size > items.size / parts_per_batch { return sort_by(items, name_of) }
+  if items.size - old_items.size > items.size / parts_per_batch {
+    afresh = sort_by(items, name_of)
+    proof sorted.are_ordered(names, afresh)
+    return afresh
+  }
 
   insert(items, name_of, places)
 }
 
 fn insert<T: Any>(items: [T], name_of: pure fn(T) -> [u8], places: [Place]) -> List<Place>
     fails Refusal {
+  spec names = names_of(items, name_of)
+  require places.size <= items.size
+  claim if succeeds and has_each_once(places) {
+    result.size == items.size and has_each_once(result)
+  }
+
+  claim if is_sorted(names[..places.size], places) { succeeds and is_sorted(names, result) }
+
   (old_items, new_items) = (items[..places.size], items[places.size..])
   batch = sort_by(new_items, name_of)
+  prove names_of(old_items, name_of) == names[..places.size]
+  prove names_of(new_items, name_of) == names[places.size..]
+  proof sorted.are_ordered(names[places.size..], batch)
   gaps = parallel.map(batch, place => {
     search.find_gap(old_items, name_of, places, name_of(new_items[place.index]), :end_of_name)
   })
 
+  prove every gap in gaps { gap.at <= places.size }
+  prove if is_sorted(names[..places.size], places) { are_gaps(names, places, batch, gaps) }
   weave(places, batch, gaps)
 }
 
 // Puts each of the batch's places in its gap. The batch's indexes count from its own first name.
 fn weave(places: [Place], batch: [Place], gaps: [Gap]) -> List<Place> fails Refusal {
+  proved require gaps.size == batch.size, every gap in gaps { gap.at <= places.size }
+  proved require has_each_once(batch)
+  claim if succeeds { result.size == places.size + batch.size }
+  claim if succeeds and has_each_once(places) { has_each_once(result) }
+  claim every names: [[u8]] {
+    if are_gaps(names, places, batch, gaps) { succeeds and is_sorted(names, result) }
+  }
+
   var out = List<Place>(), copied: Size = 0, next_shared: Size = 0
   out.reserve(places.size + batch.size)
   for k, gap in gaps {
+    invariant copied == if k == 0 { 0 } else { gaps[k - 1].at }
+    invariant next_shared == if k == 0 { 0 } else { gaps[k - 1].shared_after }
+    invariant out.size == copied + k
+    invariant k == 0 or out[out.size - 1].index == places.size + batch[k - 1].index
+    invariant if has_each_once(places) { are_apart(out, places, copied, batch, k) }
+    invariant every names: [[u8]] {
+      if are_gaps(names, places, batch, gaps) { is_chain(names, out) }
+    }
+
+    proof gaps_are_in_order(places, batch, gaps, k)
     if gap.at < copied { fail :out_of_order }
 
     shared = if gap.at == copied { batch[k].shared } else { gap.shared_before }
+    spec before = out
     copy_stretch(places[copied..gap.at], next_shared, edit out)
+    proof stretch_follows(places, batch, gaps, k, copied, gap.at, next_shared, before, out)
+    prove if has_each_once(places) { are_apart(out, places, gap.at, batch, k) }
     out.push(Place { index: places.size + batch[k].index, shared })
     copied = gap.at
     next_shared = gap.shared_after
   }
 
+  spec before = out
   copy_stretch(places[copied..], next_shared, edit out)
+  proof stretch_follows(
+    places, batch, gaps, gaps.size, copied, places.size, next_shared, before, out,
+  )
+  prove if has_each_once(places) { are_apart(out, places, places.size, batch, batch.size) }
   out
 }
 
 // Of a stretch of old places, only the first has a new name before it.
 fn copy_stretch(stretch: [Place], first_shared: Size, edit out: List<Place>) {
+  claim is_extended(old out, stretch, first_shared, out)
+
   first = stretch.first() else return
   out.push(Place { index: first.index, shared: first_shared })
   out.extend(stretch[1..])

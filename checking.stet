@@ -5,6 +5,7 @@ import parallel
 import ./keys { first_difference, key_at }
 import ./order { names_of, precedes, shared_size }
 import ./prefixsort { Place, Refusal }
+import ./sorted { has_each_once }
 
 // Nearly every name that the check reads is a cache miss, so the cores share the places in
 // stretches of this size.
@@ -58,8 +59,18 @@ pub inline fn name_at<T: Any>(
 
 // Fails unless the places have each index once. It reads no names.
 pub fn refuse_bad_indexes(places: [Place]) fails Refusal {
+  claim succeeds == has_each_once(places)
+
   var seen = BitSet()
   for at, place in places {
+    invariant every index: Int {
+      seen.has(index) == any i in 0..at { places[i].index == index }
+    }
+
+    invariant every j in 0..at {
+      places[j].index < places.size and every i in 0..j { places[i].index != places[j].index }
+    }
+
     if place.index >= places.size { fail :index_too_large(at) }
     if not seen.add(place.index) { fail :index_repeated(at) }
   }

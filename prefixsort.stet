@@ -12,6 +12,7 @@ import ./order { names_of }
 import ./passes { is_sorted }
 import ./repeats { are_repeats }
 import ./search { is_best_match }
+import ./sorted { has_each_once }
 
 // One place in the sorted order. `index` is the name's position in the input, and `shared` is the
 // number of leading bytes that it has in common with the name before it, or 0 for the first.
@@ -77,12 +78,27 @@ pub fn sort_by<T: Any>(items: [T], name_of: pure fn(T) -> [u8]) -> List<Place> {
 
 // Adds the batch, and returns the places that sorting the whole list would.
 pub fn add(names: [Str], places: [Place]) -> List<Place> fails Refusal {
+  claim never panics except ["deep recursion"]
+  claim terminates
+
   add_by(names, places, bytes_of)
 }
 
 // Like `add`, for items of any type.
 pub fn add_by<T: Any>(items: [T], places: [Place], name_of: pure fn(T) -> [u8]) -> List<Place>
     fails Refusal {
+  spec names = names_of(items, name_of)
+  claim if places.size > items.size { fails :too_many_places }
+
+  // Bad indexes are refused. Whatever else is wrong, no name is lost or repeated.
+  claim if succeeds {
+    has_each_once(places) and result.size == items.size and has_each_once(result)
+  }
+
+  claim if places.size <= items.size and is_sorted(names[..places.size], places) {
+    succeeds and is_sorted(names, result)
+  }
+
   adding.add(items, name_of, places)
 }
 

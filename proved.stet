@@ -31,6 +31,24 @@ pub fn sort_bytes(names: [List<u8>]) -> List<Place> {
   places
 }
 
+// Adding to the places that a sort gives is the same as sorting afresh. So by induction, so is
+// adding any number of batches in turn.
+pub fn add_bytes(names: [List<u8>], places: [Place]) -> List<Place> fails Refusal {
+  claim if places.size <= names.size and places == sort_bytes(names[..places.size]) {
+    succeeds and result == sort_bytes(names)
+  }
+
+  claim never panics except ["deep recursion"]
+  claim terminates
+
+  added = prefixsort.add_by(names, places, bytes_of)
+  prove if is_sorted(names, added) { added == sort_bytes(names) } by {
+    sorted.are_unique(names, added, sort_bytes(names))
+  }
+
+  added
+}
+
 // The check passes the places that sorting the covered names gives, and no others.
 pub fn check_bytes(names: [List<u8>], places: [Place]) -> Size? fails Refusal {
   claim fails == (places.size > names.size)

@@ -10,11 +10,20 @@ pub spec fn name_in(names: [[u8]], places: [Place], at: Int) -> [u8] {
   if 0 <= at < places.size and places[at].index < names.size { names[places[at].index] } else { [] }
 }
 
+// Whether each index below the number of places is in just one of them.
+pub spec fn has_each_once(places: [Place]) -> Bool {
+  every j in 0..places.size {
+    places[j].index < places.size and every i in 0..j { places[i].index != places[j].index }
+  }
+}
+
 pub proof fn are_ordered(names: [[u8]], places: [Place]) {
   require is_sorted(names, places)
   claim every j in 0..places.size {
     every i in 0..j { precedes(names, places[i].index, places[j].index) }
   }
+
+  claim has_each_once(places)
 }
 
 pub proof fn have_each_name(names: [[u8]], places: [Place]) {
