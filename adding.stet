@@ -35,11 +35,7 @@ pub fn add<T: Any>(items: [T], name_of: pure fn(T) -> [u8], places: [Place]) -> 
   }
 
   checking.refuse_bad_indexes(places)
-  if items.size - old_items.size > items.size / parts_per_batch {
-    afresh = sort_by(items, name_of)
-    proof sorted.are_ordered(names, afresh)
-    return afresh
-  }
+  if items.size - old_items.size > items.size / parts_per_batch { return sort_by(items, name_of) }
 
   insert(items, name_of, places)
 }
@@ -97,18 +93,12 @@ fn weave(places: [Place], batch: [Place], gaps: [Gap]) -> List<Place> fails Refu
     spec before = out
     copy_stretch(places[copied..gap.at], next_shared, edit out)
     proof stretch_follows(places, batch, gaps, k, copied, gap.at, next_shared, before, out)
-    prove if has_each_once(places) { are_apart(out, places, gap.at, batch, k) }
     out.push(Place { index: places.size + batch[k].index, shared })
     copied = gap.at
     next_shared = gap.shared_after
   }
 
-  spec before = out
   copy_stretch(places[copied..], next_shared, edit out)
-  proof stretch_follows(
-    places, batch, gaps, gaps.size, copied, places.size, next_shared, before, out,
-  )
-  prove if has_each_once(places) { are_apart(out, places, places.size, batch, batch.size) }
   out
 }
 

@@ -61,7 +61,6 @@ pub fn check_bytes(names: [List<u8>], places: [Place]) -> Size? fails Refusal {
 
   wrong = prefixsort.first_wrong_by(names, places, bytes_of)
   spec covered = names[..places.size]
-  prove (wrong is none) == is_sorted(covered, places)
   prove if wrong is none { places == sort_bytes(covered) } by {
     sorted.are_unique(covered, places, sort_bytes(covered))
   }

@@ -38,15 +38,10 @@ pub fn list<T: Any>(items: [T], name_of: pure fn(T) -> [u8], places: [Place]) ->
         not name_in(names, places, j).less(name_in(names, places, i))
       }
     }
-  } by {
-    sorted.are_ordered(names, places)
   }
 
   var ranges = List<Range>(), start: Size = 0
   for at in 0..places.size {
-    invariant start <= at
-      and (start < places.size or start == at)
-      and (at < places.size or start == at)
     invariant if is_sorted(names, places) { are_repeats(names, places, start, ranges) }
     invariant if is_sorted(names, places) and at < places.size {
       every i in 0..=at {

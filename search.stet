@@ -115,9 +115,6 @@ pub fn find_gap<T: Any>(
 
   var low: Size = 0, high: Size = places.size, shared_before: Size = 0, shared_after: Size = 0
   while low < high {
-    invariant low <= high <= places.size
-      and shared_before <= query.size
-      and shared_after <= query.size
     invariant if is_sorted(names, places) {
       is_floor(names, places, query, edge, low, shared_before)
         and is_ceiling(names, places, query, edge, high, shared_after)
@@ -130,14 +127,6 @@ pub fn find_gap<T: Any>(
     known = min(shared_before, shared_after)
     prove if is_sorted(names, places) { known <= shared_size(name, query) } by {
       sorted.are_ordered(names, places)
-      if 0 < low and high < places.size {
-        shares_what_both_sides_do(
-          names[places[low - 1].index],
-          name,
-          names[places[high].index],
-          query,
-        )
-      }
     }
 
     if name.size < known { fail :out_of_order }

@@ -19,6 +19,7 @@ spec fn are_gaps(names: [[u8]], places: [Place], batch: [Place], gaps: [Gap]) ->
     }
 }
 
+// Whether the places so far are right, though some names may be missing.
 spec fn is_chain(names: [[u8]], out: [Place]) -> Bool {
   every at in 0..out.size { is_right_at(names, out, at) }
 }
@@ -33,6 +34,7 @@ spec fn are_apart(out: [Place], places: [Place], copied: Size, batch: [Place], k
   }
 }
 
+// Whether `out` is `before` and then the stretch, with another length in its first place.
 spec fn is_extended(before: [Place], stretch: [Place], first_shared: Int, out: [Place]) -> Bool {
   out.size == before.size + stretch.size
     and (every at in 0..before.size { out[at] == before[at] })
@@ -51,6 +53,7 @@ proof fn gaps_are_in_order(places: [Place], batch: [Place], gaps: [Gap], k: Int)
   }
 }
 
+// The old places between two gaps are still right after the new name that was put in the first.
 proof fn stretch_follows(
   places: [Place],
   batch: [Place],
