@@ -50,10 +50,10 @@ pub Reader is Reads {
   fn note(self, _index: Int) {}
 }
 
-// Returns the name's bytes, and notes that the item at `index` was read.
-pub fn noted(index: Int, name: Str) -> [u8] {
+// Returns the name, and notes that the item at `index` was read.
+pub fn noted(index: Int, name: [u8]) -> [u8] {
   Reads.note(index)
-  name.bytes
+  name
 }
 
 // The places of a list in which every name is "ethanol".
