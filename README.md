@@ -29,6 +29,82 @@ Both return a `Place` for each name, in order. Its `index` is the name's positio
 
 demo/main.stet is a program to start from. To run it: `stet build demo/main.stet -o tmp/demo && tmp/demo`.
 
+## Keeping a catalogue
+Sort once, and keep the places. Each request below takes your list and those places. N places cover the list's first N names, and any later names are the batch, which only adding looks at. This is demo/catalogue.stet:
+
+```
+import lab/prefixsort
+
+fn main() {
+  var names: List<Str> = ["ethanol", "ethane", "methane", "ethene"]
+  var places = prefixsort.sort(names)
+
+  // Places that were saved may have been damaged since, or the list may have been edited.
+  if prefixsort.first_wrong(names, places) is some(at) {
+    Console.print("position {at} is wrong")
+    places = prefixsort.sort(names)
+  }
+
+  names.extend(["methanol", "ethanol", "ethanal"])
+  places = prefixsort.add(names, places)
+  in_order = places.map(place => names[place.index])
+
+  family = prefixsort.find_prefix(names, places, "ethan").range
+  Console.print("ethan: {in_order[family.start..family.end].join(", ")}")
+
+  typo = prefixsort.find(names, places, "methenol")
+  if typo.range.start == typo.range.end {
+    Console.print("methenol goes astray after {typo.matched} bytes")
+  }
+
+  for range in prefixsort.duplicates(names, places) {
+    Console.print("{in_order[range.start]} is there {range.end - range.start} times")
+  }
+}
+```
+```
+ethan: ethanal, ethane, ethanol, ethanol
+methenol goes astray after 4 bytes
+ethanol is there 2 times
+```
+
+| Call | What it gives |
+|-|-|
+| `add(names, places)` | The places of the whole list, just as `sort` would give them |
+| `find(names, places, query)` | The `range` of positions whose names equal the query, and in `matched` the most leading bytes that any covered name shares with it. If no name matches, the range is empty, and lies where the query would go |
+| `find_prefix(names, places, prefix)` | The same, for the names that begin with the prefix |
+| `duplicates(names, places)` | The whole range of each name that occurs more than once, in order |
+| `first_wrong(names, places)` | None if the places are just what sorting the covered names gives, or else the first wrong position |
+
+A position counts places from 0, and a range leaves out its `end`. A query can be text or bytes. For other items, add `_by` to a call's name and pass `name_of` last, as in `find_by(rows, places, "ethanol", row => row.name.bytes)`.
+
+**Check doubtful places first,** such as those that you've loaded, or whose list may have been edited. With wrong places, the other requests may refuse or answer wrongly, though none crashes or hangs, and adding never loses or repeats a name. If the check finds a wrong position, sort again.
+
+A request refuses by failing with a `Refusal`, which you can `catch` and print.
+
+| Refusal | When |
+|-|-|
+| `:too_many_places` | Any request is given more places than names |
+| `:index_too_large(position)` | An index isn't below N. Adding always notices, and a lookup or a list of duplicates does if it comes to read that name |
+| `:index_repeated(position)` | Adding is given an index twice |
+| `:out_of_order` | Adding or a lookup happens to notice that the places aren't in their names' order |
+
+`stet build bench/catalogue.stet -o tmp/catalogue && tmp/catalogue` times these on the shuffled library of ten million names, on the machine that's described below.
+
+| Request | Four cores | One core |
+|-|-:|-:|
+| Sort the ten million | 0.44 s | 1.6 s |
+| Add 100 | 0.08 s | 0.08 s |
+| Add 1% | 0.13 s | 0.28 s |
+| Add 6% | 0.28 s | 0.96 s |
+| Add 10%, which sorts afresh | 0.52 s | 2.1 s |
+| Look up a name | 3 µs | 3 µs |
+| Look up a prefix | 2 µs | 2 µs |
+| List the duplicates | 0.14 s | 0.15 s |
+| Check the places | 0.50 s | 2.1 s |
+
+Among ten million names, a lookup reads at most 48, and adding reads at most 24 old names for each new one. Adding still goes through all the places to make the new ones, so add a batch at once and not a name at a time. A batch that's over a sixteenth of the whole list is sorted afresh with the rest. Either way, adding stays within the sort's limit on memory, apart from your old places.
+
 ## Speed and memory
 `stet build bench/main.stet -o tmp/bench && tmp/bench` sorts ten million names of about a hundred bytes, and `STET_CORES=1` holds it to one core. These are its times on a shared four-core Xeon with AVX-512, where they vary by a third or more. With AVX2 alone, most inputs take up to a quarter longer.
 
@@ -56,7 +132,10 @@ The buckets below are chosen from a sample with a fixed seed. If input defeats t
 | runs.stet, keys.stet | The plain merge, for short lists and for long runs that seldom tie |
 | lanes.stet, slots.stet | The same merge, 64 at a time in vector lanes, with each key and index in 32 bits |
 | cache.stet | Up to 254 bytes of each name in one group, which is where the lanes break their ties |
-| order.stet, level.stet, proofs/, proved.stet | The terms and lemmas for the proofs, none of which is compiled. `stet doc FILE --code` prints any other file without its proofs |
+| adding.stet | Sorts a batch by itself, and puts each of its names in its gap among the old places |
+| search.stet | The binary search that finds such a gap, or each end of a lookup's range |
+| repeats.stet, checking.stet | List the duplicates, and test the places that a caller hands back |
+| order.stet, sorted.stet, level.stet, proofs/, proved.stet | The terms and lemmas for the proofs, none of which is compiled. `stet doc FILE --code` prints any other file without its proofs |
 
 ## What's proved, and what's tested
 **Proved,** of the code that runs, for lists of any length and names of any bytes. That includes the vector lanes, the cache and both passes. The claims are in prefixsort.stet and proved.stet.
@@ -67,17 +146,29 @@ The buckets below are chosen from a sample with a fixed seed. If input defeats t
 - A core's cache never holds over 7 MiB.
 - The plain merge only searches two names for their first difference if their keys tie, and then begins just past the bytes that are known to match (`goes_first` in runs.stet).
 
-Your text can't be changed, since the sort only borrows it for reading.
+Of the catalogue's requests:
+- Adding to the right places gives just what sorting the whole list gives. So batches that are added in turn do too, however they're split.
+- With right places, a lookup's range has every name that matches and no other, and begins after just the names that are less than the query. The bytes matched are exact.
+- With right places, the duplicates are the whole range of each repeated name, in order, and nothing else.
+- The check passes the places that sorting gives, and no others. Otherwise it gives the first wrong position.
+- Every request refuses more places than names, and none refuses right places. Adding refuses an index that's repeated or isn't below N.
+- Whatever the places are, every request ends and no check in it can crash, and if adding answers, it has each name exactly once.
+
+Your text can't be changed, since every call only borrows it for reading.
 
 **Where the proofs stop.**
 - They cover `sort`, and `sort_by` on lists of bytes. With your own type and `name_of`, `sort_by` runs the same code. It's only proved again if a claim of yours relies on it, which adds a few minutes to your first `stet prove`. If your `name_of` panics, so does the sort.
+- The same goes for the catalogue, whose answers are proved for the `_by` calls, on text and on lists of bytes. `add` and the other calls for text are one line each, and are proved not to crash or hang. That each passes its work to the right `_by` call is only tested.
 - They don't cover running out of memory or of stack. The sort recurses in two places. The plain merge halves its runs at each level, and each turn in the lanes is proved to leave out at least a quarter of the names.
 - They take a parallel loop's passes in order, and rely on Stet to give that result on threads and in vector instructions.
-- `stet add` warns of 67 guards and 2 loops, since it doesn't use the claims that rule those out. Those guards are still checked at run time.
+- `stet add` warns of 72 guards and 2 loops, since it doesn't use the claims that rule those out. Those guards are still checked at run time.
 
 **Only tested.**
 - The rest of the memory, against a limit of 21 bytes a name and 16 MiB a core. test/ten_million.stet measures it on ten million names, test/memory.stet on long names, lookalikes and crowded buckets, and test/defeated_sample.stet on input that's built to defeat the sample. The tests also check that such input leaves no bucket over three times the usual size.
 - Which text is left unread: names whose keys settle a merge, the lines before a tie in the lanes, the stem that a group or a bucket shares, and the inside of a long piece. The tests change or hide that text, or look at what was cached. Nothing bounds the total that's read.
+- Adding's memory, against the same limit. test/catalogue.stet adds to ten million names on real threads, with the largest batch that's inserted and the smallest that's sorted afresh.
+- How many names a request reads. The tests count them among ten million, for a lookup and for a batch of 100. Another changes the text, to show that listing the duplicates compares none.
+- Which refusal a bad index gets, and the position that it names.
 - Real threads. test/core_counts.stet checks every place with `STET_CORES` at 1, 2, 3, 7 and 16. The sort gets no more threads than the machine has cores, and so far it has only been run on four.
 
-The tests also compare the sort with a plain insertion sort on generated names, with blocks of many sizes and with arbitrary splits. The times above are measured by the benchmark, and no test checks them.
+The tests also compare the sort with a plain insertion sort on generated names, with blocks of many sizes and with arbitrary splits. They compare each request with a plain version too, and give it damaged places. The times above are measured by the benchmarks, and no test checks them.
