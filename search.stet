@@ -9,21 +9,23 @@ import ./passes { is_sorted }
 import ./prefixsort { Found, Place, Range, Refusal }
 import ./sorted
 
-// Which side of a query's matches to search for.
+// Which side of a query's matches to search for, or where among them.
 pub type Edge =
   | start
-  | end_of_name    // Just after the names that equal the query.
-  | end_of_prefix  // Just after those that begin with it.
+  | end_of_name      // Just after the names that equal the query.
+  | end_of_prefix    // Just after those that begin with it.
+  | own_index(Size)  // Just after those that equal it and have a smaller index than this.
 
 // The gap just before position `at`, and how many bytes a query shares with the name on each side
 // of it. That's 0 where there's no name.
 pub data Gap { at: Size, shared_before: Size, shared_after: Size }
 
-// Whether a name lies before this edge of the query's matches.
-pub spec fn goes_before(edge: Edge, name: [u8], query: [u8]) -> Bool {
+// Whether the name with this index lies before this edge of the query's matches.
+pub spec fn goes_before(edge: Edge, index: Int, name: [u8], query: [u8]) -> Bool {
   name.less(query)
     or (edge is :end_of_name and name == query)
     or (edge is :end_of_prefix and name.starts_with(query))
+    or (edge is :own_index(own) and name == query and index < own)
 }
 
 // Whether the name just before `at` is before the edge, and shares this much with the query.
@@ -39,7 +41,7 @@ pub spec fn is_floor(
 
   0 < at <= places.size
     and places[at - 1].index < names.size
-    and goes_before(edge, names[places[at - 1].index], query)
+    and goes_before(edge, places[at - 1].index, names[places[at - 1].index], query)
     and shared == shared_size(names[places[at - 1].index], query)
 }
 
@@ -56,7 +58,7 @@ pub spec fn is_ceiling(
 
   0 <= at < places.size
     and places[at].index < names.size
-    and not goes_before(edge, names[places[at].index], query)
+    and not goes_before(edge, places[at].index, names[places[at].index], query)
     and shared == shared_size(names[places[at].index], query)
 }
 
@@ -85,8 +87,8 @@ pub fn look_up<T: Any>(
       and result.range.end <= places.size
       and is_best_match(names, query, result.matched)
       and every at, place in places {
-        (at < result.range.start) == goes_before(:start, names[place.index], query)
-          and (at < result.range.end) == goes_before(end, names[place.index], query)
+        (at < result.range.start) == goes_before(:start, place.index, names[place.index], query)
+          and (at < result.range.end) == goes_before(end, place.index, names[place.index], query)
       }
   }
 
@@ -132,7 +134,7 @@ pub fn find_gap<T: Any>(
     if name.size < known { fail :out_of_order }
 
     shared = first_difference(name, query, known)
-    if is_before(edge, name, query, shared) {
+    if is_before(edge, places[middle].index, name, query, shared) {
       low = middle + 1
       shared_before = shared
     } else {
@@ -145,9 +147,9 @@ pub fn find_gap<T: Any>(
 }
 
 // `shared` is where the name first differs from the query.
-inline fn is_before(edge: Edge, name: [u8], query: [u8], shared: Size) -> Bool {
+inline fn is_before(edge: Edge, index: Size, name: [u8], query: [u8], shared: Size) -> Bool {
   require shared <= name.size, shared <= query.size
-  claim if shared == shared_size(name, query) { result == goes_before(edge, name, query) }
+  claim if shared == shared_size(name, query) { result == goes_before(edge, index, name, query) }
 
   if shared < query.size { return shared == name.size or name[shared] < query[shared] }
 
@@ -155,5 +157,6 @@ inline fn is_before(edge: Edge, name: [u8], query: [u8], shared: Size) -> Bool {
     :start => false
     :end_of_name => shared == name.size
     :end_of_prefix => true
+    :own_index(own) => shared == name.size and index < own
   }
 }

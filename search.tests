@@ -56,6 +56,17 @@ test "a lookup refuses a name that's too short to lie between its neighbours" {
   expect find(names, places, "ethanol") fails :out_of_order
 }
 
+test "a search can end among equal names, where an index belongs" {
+  (index, expected) = each(
+    (0, Gap { at: 3, shared_before: 5, shared_after: 7 }),
+    (2, Gap { at: 4, shared_before: 7, shared_after: 7 }),
+    (4, Gap { at: 5, shared_before: 7, shared_after: 0 }),
+  )
+
+  edge = Edge.own_index(index)
+  expect find_gap(list_a(), name => name.bytes, places_of_a(), "ethanol", edge) == expected
+}
+
 test "lookups agree with the plain ones" (seed: u64, count: u8) {
   names = relatives(seed, Int(count) + 10)
   places = places_of(plain.sort(names[..count]))

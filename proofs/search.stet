@@ -10,7 +10,7 @@ proof fn shares_what_both_sides_do(a: [u8], b: [u8], c: [u8], query: [u8]) {
 proof fn gap_divides(names: [[u8]], places: [Place], query: [u8], edge: Edge, gap: Gap) {
   claim if is_sorted(names, places) and is_gap(names, places, query, edge, gap) {
     every at, place in places {
-      (at < gap.at) == goes_before(edge, names[place.index], query)
+      (at < gap.at) == goes_before(edge, place.index, names[place.index], query)
     }
   }
 
