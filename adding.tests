@@ -1,6 +1,6 @@
 import ./helpers {
-  Reader, Reads, damaged, list_a, list_b, noted, pairs, places_of, places_of_a, places_of_ethanol,
-  relatives,
+  Reader, Reads, damaged, has_each_index, list_a, list_b, noted, pairs, places_of, places_of_a,
+  places_of_ethanol, relatives,
 }
 import ./plain
 
@@ -60,10 +60,6 @@ test "adding batches in turn gives what one sort gives" (seed: u64, sizes: Batch
     places = prefixsort.add_by(so_far, places, name => name[..])
     expect pairs(places) == plain.standard_sort(so_far)
   }
-}
-
-fn has_each_index(places: [Place], count: Size) -> Bool {
-  places.map(place => Int(place.index)).sorted() == List.filled_by(count, index => Int(index))
 }
 
 test "with damaged places, adding refuses or keeps each name once" (seed: u64, count: u8) {

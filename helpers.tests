@@ -11,6 +11,10 @@ pub fn places_of(given: [(Int, Int)]) -> List<Place> {
   given.map(((index, shared)) => Place { index, shared })
 }
 
+pub fn has_each_index(places: [Place], count: Size) -> Bool {
+  places.map(place => Int(place.index)).sorted() == List.filled_by(count, index => Int(index))
+}
+
 // A small catalogue, its places, and the same names with a batch after them.
 pub fn list_a() -> List<Str> { ["ethanol", "ethane", "", "ethanol", "methane", "eth"] }
 

@@ -8,6 +8,7 @@ pub module
 
 import ./adding
 import ./checking { is_first_wrong }
+import ./correcting
 import ./order { names_of }
 import ./passes { is_sorted }
 import ./repeats { are_repeats }
@@ -25,8 +26,13 @@ pub data Range { start: Size, end: Size }
 // `matched` is the most leading bytes that any covered name shares with the query.
 pub data Found { range: Range, matched: Size }
 
-// Why a request can't use the places that it was given. A number is the position of the bad place.
-pub type Refusal = too_many_places | index_too_large(Size) | index_repeated(Size) | out_of_order
+// Why a request can't use what it was given. A number is the position of the bad place.
+pub type Refusal =
+  | too_many_places
+  | index_too_large(Size)
+  | index_repeated(Size)
+  | out_of_order
+  | edited_index_too_large
 
 Refusal is Shown {
   fn text(self) -> LogLine {
@@ -35,6 +41,7 @@ Refusal is Shown {
       :index_too_large(at) => "the index at position {at} isn't below the number of places"
       :index_repeated(at) => "the index at position {at} is also at an earlier one"
       :out_of_order => "the places aren't in the order of their names"
+      :edited_index_too_large => "the edited index isn't below the number of places"
     }
   }
 }
@@ -100,6 +107,22 @@ pub fn add_by<T: Any>(items: [T], places: [Place], name_of: pure fn(T) -> [u8]) 
   }
 
   adding.add(items, name_of, places)
+}
+
+// Returns the places that sorting the covered names would, now that the name at index `edited` has
+// been changed. `places` are from before that change, so report each one before making the next.
+pub fn correct(names: [Str], places: [Place], edited: Size) -> List<Place> fails Refusal {
+  correct_by(names, places, edited, bytes_of)
+}
+
+// Like `correct`, for items of any type.
+pub fn correct_by<T: Any>(
+  items: [T],
+  places: [Place],
+  edited: Size,
+  name_of: pure fn(T) -> [u8],
+) -> List<Place> fails Refusal {
+  correcting.correct(checking.covered(items, places), name_of, places, edited)
 }
 
 // Returns the positions of the names that equal `query`, which may be text or bytes.
