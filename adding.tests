@@ -1,6 +1,6 @@
 import ./helpers {
-  Reader, Reads, damaged, has_each_index, list_a, list_b, noted, pairs, places_of, places_of_a,
-  places_of_ethanol, relatives,
+  Reader, Reads, damaged, even_numbers, has_each_index, list_a, list_b, noted, number_in, pairs,
+  places_of, places_of_a, places_of_ethanol, places_of_numbers, relatives,
 }
 import ./plain
 
@@ -84,31 +84,18 @@ test "adding 100 copies of a name to ten million reads at most 10,000 of them"
   expect places == places_of_ethanol(count + 100)
 }
 
-// Each name is the four bytes of a number. The old ones are the even numbers, in order, and the new
-// ones are odd numbers that are spread evenly among them.
+// The new names are odd numbers that are spread evenly among the old ones.
 test "adding 100 scattered names to ten million different ones reads at most 10,000"
     with Reads = Reader {} {
   count = 10_000_000
-  var bytes = List<u8>(), places = List<Place>()
-  for index in 0..count {
-    bytes.put_be32(u32(2 * index))
-    shared = if index == 0 {
-      0
-    } else {
-      plain.shared(name_in(bytes, index - 1), name_in(bytes, index))
-    }
-
-    places.push(Place { index, shared })
-  }
-
+  var bytes = even_numbers(count)
+  places = places_of_numbers(bytes)
   for k in 0..100 { bytes.put_be32(u32(k * count / 50 + 1)) }
 
   items = List.filled_by(count + 100, index => index)
-  added = prefixsort.add_by(items, places, index => noted(index, name_in(bytes, index)))
+  added = prefixsort.add_by(items, places, index => noted(index, number_in(bytes, index)))
   expect 0 < Reads.note.calls.count(call => call.args.index < count) <= 10_000
   for k in 0..100 {
     expect added[k * count / 100 + k + 1] == Place { index: count + k, shared: 3 }
   }
 }
-
-fn name_in(bytes: [u8], index: Int) -> [u8] { bytes[4 * index..4 * index + 4] }

@@ -1,6 +1,7 @@
 import random
 import ./helpers {
-  damaged, has_each_index, list_a, list_b, pairs, places_of, places_of_a, relatives,
+  Reader, Reads, damaged, even_numbers, has_each_index, list_a, list_b, noted, number_in, pairs,
+  places_of, places_of_a, places_of_ethanol, places_of_numbers, relatives,
 }
 import ./plain
 
@@ -127,4 +128,47 @@ test "with damaged places, correcting refuses or moves just one name" (seed: u64
     expect has_each_index(places, count) and has_each_index(moved, count)
     expect other_indexes(moved, edited) == other_indexes(places, edited)
   }
+}
+
+test "a correction reads none of the batch" with Reads = Reader {} {
+  edited = each(0..6)
+  names = respelled(list_b(), edited, "methanol")
+  items = List.filled_by(names.size, index => index)
+  _ = prefixsort.correct_by(items, places_of_a(), edited, index => noted(index, names[index]))
+  expect Reads.note.calls.size > 0 and Reads.note.calls.all(call => call.args.index < 6)
+}
+
+// Corrects one name in a list whose other names are all "ethanol".
+fn correct_among_ethanol(places: [Place], edited: Size, name: Str) -> List<Place> {
+  items = List.filled_by(places.size, index => index)
+  prefixsort.correct_by(items, places, edited, index => {
+    noted(index, if index == edited { name } else { "ethanol" })
+  })
+}
+
+test "a name leaves ten million equals, and rejoins them, in at most 100 reads each"
+    with Reads = Reader {} {
+  (count, edited) = (10_000_000, 5_000_000)
+  places = correct_among_ethanol(places_of_ethanol(count), edited, "ethanal")
+  reads = Reads.note.calls.size
+  expect 0 < reads <= 100
+  expect places.size == count and pairs(places[..2]) == [(edited, 0), (0, 5)]
+  for at in 2..count {
+    expect places[at] == Place { index: if at <= edited { at - 1 } else { at }, shared: 7 }
+  }
+
+  expect correct_among_ethanol(places, edited, "ethanol") == places_of_ethanol(count)
+  expect 0 < Reads.note.calls.size - reads <= 100
+}
+
+test "a name moves past nine million different ones in at most 100 reads" with Reads = Reader {} {
+  count = 10_000_000
+  var bytes = even_numbers(count)
+  places = places_of_numbers(bytes)
+  for at, byte in u32(18_000_001).be_bytes() { bytes[at] = byte }
+
+  items = List.filled_by(count, index => index)
+  moved = prefixsort.correct_by(items, places, 0, index => noted(index, number_in(bytes, index)))
+  expect 0 < Reads.note.calls.size <= 100
+  expect moved[9_000_000] == Place { index: 0, shared: 3 }
 }

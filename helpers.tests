@@ -1,6 +1,7 @@
 // What the tests of several modules share.
 
 import random
+import ./plain
 import ./prefixsort { Place }
 
 pub fn pairs(places: [Place]) -> List<(Int, Int)> {
@@ -63,6 +64,23 @@ pub fn noted(index: Int, name: [u8]) -> [u8] {
 // The places of a list in which every name is "ethanol".
 pub fn places_of_ethanol(count: Size) -> List<Place> {
   List.filled_by(count, index => Place { index, shared: if index == 0 { 0 } else { 7 } })
+}
+
+// Many different names in one buffer, in order. Each is the four bytes of an even number.
+pub fn even_numbers(count: Size) -> List<u8> {
+  var buffer = List<u8>()
+  for index in 0..count { buffer.put_be32(u32(2 * index)) }
+  buffer
+}
+
+pub fn number_in(buffer: [u8], index: Int) -> [u8] { buffer[4 * index..4 * index + 4] }
+
+// The places of numbers that are in order already.
+pub fn places_of_numbers(buffer: [u8]) -> List<Place> {
+  List.filled_by(buffer.size / 4, index => {
+    before = if index == 0 { buffer[..0] } else { number_in(buffer, index - 1) }
+    Place { index, shared: plain.shared(before, number_in(buffer, index)) }
+  })
 }
 
 // Each name is a prefix of an earlier one, with a few bytes added or changed. So there are many
