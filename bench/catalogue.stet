@@ -10,7 +10,7 @@ const rounds = 9
 
 fn main() {
   text = library.lines(:shuffled, count + batch_sizes[batch_sizes.size - 1])
-  names = text.lines()
+  var names = text.lines()
   places = prefixsort.sort(names[..count])
   Console.print("sort: {median_time(() => prefixsort.sort(names[..count]).size == count)}")
 
@@ -32,6 +32,12 @@ fn main() {
   Console.print("find_prefix: {prefix_time / lookup_count}")
   Console.print("duplicates: {median_time(() => prefixsort.duplicates(names, places).size > 0)}")
   Console.print("first_wrong: {median_time(() => prefixsort.first_wrong(names, places) is none)}")
+
+  // This is the slowest correction: the last name in the order becomes the first.
+  edited = places[count - 1].index
+  names[edited] = ""
+  correct_time = median_time(() => prefixsort.correct(names, places, edited)[0].index == edited)
+  Console.print("correct: {correct_time}")
 }
 
 // `request` returns whether its answer was the expected one, so that its work can't be left out.

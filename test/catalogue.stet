@@ -1,5 +1,6 @@
-// Adds batches to ten million names on real threads, and checks the places and the memory that they
-// took. The other requests then have to agree with each other about the last of those lists.
+// Corrects one of ten million names and adds batches to them, on real threads, and checks the
+// places and the memory that each took. The other requests then have to agree with each other about
+// the last of those lists.
 
 import ../prefixsort { Place }
 import ../adding { parts_per_batch }
@@ -14,24 +15,41 @@ const largest_inserted = count / (parts_per_batch - 1)
 
 fn main() {
   text = samples.lines(:compounds, count + largest_inserted + 1)
-  names = text.lines()
+  var names = text.lines()
 
-  // This comes before the sort, whose own peak would otherwise hide part of what adding takes.
+  // This comes before the sort, whose own peak would otherwise hide part of what the others take.
   peak_before = checks.peak_memory()
   places = prefixsort.sort(names[..count])
+  peak_with_places = peak_before + count * bytes_per_place
+
+  // The last name in the order becomes a duplicate of the first, so that it passes all the others.
+  edited = places[count - 1].index
+  old_spelling = replace(edit names[edited], names[places[0].index])
+  check_answer(
+    "1 corrected",
+    names[..count],
+    prefixsort.correct(names, places, edited),
+    peak_with_places,
+  )
+  names[edited] = old_spelling
+
   for size in [100, largest_inserted, largest_inserted + 1] {
     (load, whole) = ("{size} added", names[..count + size])
     added = prefixsort.add(whole, places)
-    growth = checks.peak_memory() - peak_before - count * bytes_per_place
-    Console.print("{load}: the peak grew by {growth >> 20} MiB")
-
-    if growth > checks.memory_limit(whole.size) {
-      fail Fault { load, what: "adding took too much memory" }
-    }
-
-    if checks.find_fault(whole, added) is some(what) { fail Fault { load, what } }
+    check_answer(load, whole, added, peak_with_places)
     if whole.size == names.size { check_requests(load, whole, added) }
   }
+}
+
+fn check_answer(load: Str, names: [Str], places: [Place], peak_before: Int) {
+  growth = checks.peak_memory() - peak_before
+  Console.print("{load}: the peak grew by {growth >> 20} MiB")
+
+  if growth > checks.memory_limit(names.size) {
+    fail Fault { load, what: "the request took too much memory" }
+  }
+
+  if checks.find_fault(names, places) is some(what) { fail Fault { load, what } }
 }
 
 fn check_requests(load: Str, names: [Str], places: [Place]) {
