@@ -5,12 +5,12 @@
 part proofs/adding
 
 import parallel
-import ./checking { is_right_at }
+import ./checking
 import ./order { names_of, precedes, shared_size }
 import ./passes { is_sorted }
 import ./prefixsort { Place, Refusal, sort_by }
 import ./search { Gap, is_gap }
-import ./sorted { has_each_once }
+import ./sorted { has_each_once, is_chain }
 
 // A batch that's more than one part in this many of the whole list is sorted afresh with the rest.
 // Inserting takes several more words for each new name, and this keeps those within the sort's

@@ -112,7 +112,7 @@ test "corrections that are reported in turn give what one sort gives" (seed: u64
   }
 }
 
-fn other_indexes(places: [Place], edited: Size) -> List<Size> {
+fn unedited(places: [Place], edited: Size) -> List<Size> {
   places.map(place => place.index).filter(index => index != edited)
 }
 
@@ -126,7 +126,7 @@ test "with damaged places, correcting refuses or moves just one name" (seed: u64
     }
 
     expect has_each_index(places, count) and has_each_index(moved, count)
-    expect other_indexes(moved, edited) == other_indexes(places, edited)
+    expect unedited(moved, edited) == unedited(places, edited)
   }
 }
 

@@ -8,7 +8,7 @@ pub module
 
 import ./adding
 import ./checking { is_first_wrong }
-import ./correcting
+import ./correcting { differ_only_at, other_indexes }
 import ./order { names_of }
 import ./passes { is_sorted }
 import ./repeats { are_repeats }
@@ -112,6 +112,9 @@ pub fn add_by<T: Any>(items: [T], places: [Place], name_of: pure fn(T) -> [u8]) 
 // Returns the places that sorting the covered names would, now that the name at index `edited` has
 // been changed. `places` are from before that change, so report each one before making the next.
 pub fn correct(names: [Str], places: [Place], edited: Size) -> List<Place> fails Refusal {
+  claim never panics
+  claim terminates
+
   correct_by(names, places, edited, bytes_of)
 }
 
@@ -122,6 +125,29 @@ pub fn correct_by<T: Any>(
   edited: Size,
   name_of: pure fn(T) -> [u8],
 ) -> List<Place> fails Refusal {
+  claim if places.size > items.size { fails :too_many_places }
+  claim if places.size <= items.size and edited >= places.size { fails :edited_index_too_large }
+
+  // Bad indexes are refused. Whatever else is wrong, no name is lost or repeated, and the others
+  // keep their order.
+  claim if succeeds {
+    has_each_once(places) and result.size == places.size and has_each_once(result)
+  }
+
+  claim if succeeds {
+    other_indexes(result, edited) == other_indexes(places, edited)
+  }
+
+  // `before` is the covered names as they were, whatever the old spelling was.
+  claim if places.size <= items.size {
+    names = names_of(items[..places.size], name_of)
+    every before: [[u8]] {
+      if is_sorted(before, places) and differ_only_at(before, names, edited) {
+        succeeds and is_sorted(names, result)
+      }
+    }
+  }
+
   correcting.correct(checking.covered(items, places), name_of, places, edited)
 }
 

@@ -49,6 +49,31 @@ pub fn add_bytes(names: [List<u8>], places: [Place]) -> List<Place> fails Refusa
   added
 }
 
+// Editing one name of a sorted list, and then correcting it, is the same as sorting afresh.
+pub fn correct_bytes(
+  before: [List<u8>],
+  names: [List<u8>],
+  places: [Place],
+  edited: Size,
+) -> List<Place> fails Refusal {
+  claim if edited < before.size <= names.size
+      and places == sort_bytes(before)
+      and (every index in 0..before.size { index == edited or names[index] == before[index] }) {
+    succeeds and result == sort_bytes(names[..before.size])
+  }
+
+  claim never panics
+  claim terminates
+
+  corrected = prefixsort.correct_by(names, places, edited, bytes_of)
+  spec covered = names[..places.size]
+  prove if is_sorted(covered, corrected) { corrected == sort_bytes(covered) } by {
+    sorted.are_unique(covered, corrected, sort_bytes(covered))
+  }
+
+  corrected
+}
+
 // The check passes the places that sorting the covered names gives, and no others.
 pub fn check_bytes(names: [List<u8>], places: [Place]) -> Size? fails Refusal {
   claim fails == (places.size > names.size)

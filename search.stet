@@ -7,7 +7,7 @@ import ./keys { first_difference }
 import ./order { names_of, shared_size }
 import ./passes { is_sorted }
 import ./prefixsort { Found, Place, Range, Refusal }
-import ./sorted
+import ./sorted { is_chain }
 
 // Which side of a query's matches to search for, or where among them.
 pub type Edge =
@@ -113,11 +113,11 @@ pub fn find_gap<T: Any>(
 ) -> Gap fails Refusal {
   spec names = names_of(items, name_of)
   claim if succeeds { result.at <= places.size }
-  claim if is_sorted(names, places) { succeeds and is_gap(names, places, query, edge, result) }
+  claim if is_chain(names, places) { succeeds and is_gap(names, places, query, edge, result) }
 
   var low: Size = 0, high: Size = places.size, shared_before: Size = 0, shared_after: Size = 0
   while low < high {
-    invariant if is_sorted(names, places) {
+    invariant if is_chain(names, places) {
       is_floor(names, places, query, edge, low, shared_before)
         and is_ceiling(names, places, query, edge, high, shared_after)
     }
@@ -127,7 +127,7 @@ pub fn find_gap<T: Any>(
 
     // A name between two others begins with the bytes that both of them share with the query.
     known = min(shared_before, shared_after)
-    prove if is_sorted(names, places) { known <= shared_size(name, query) } by {
+    prove if is_chain(names, places) { known <= shared_size(name, query) } by {
       sorted.are_ordered(names, places)
     }
 

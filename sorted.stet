@@ -1,6 +1,7 @@
 // What follows from places being right, for the proofs of the requests that take them. None of this
 // is compiled.
 
+import ./checking { is_right_at }
 import ./order { precedes }
 import ./passes { is_sorted }
 import ./prefixsort { Place }
@@ -17,13 +18,18 @@ pub spec fn has_each_once(places: [Place]) -> Bool {
   }
 }
 
+// Whether the places are right, though some names may be missing.
+pub spec fn is_chain(names: [[u8]], places: [Place]) -> Bool {
+  every at in 0..places.size { is_right_at(names, places, at) }
+}
+
 pub proof fn are_ordered(names: [[u8]], places: [Place]) {
-  require is_sorted(names, places)
+  require is_chain(names, places)
   claim every j in 0..places.size {
     every i in 0..j { precedes(names, places[i].index, places[j].index) }
   }
 
-  claim has_each_once(places)
+  claim if places.size == names.size { has_each_once(places) }
 }
 
 pub proof fn have_each_name(names: [[u8]], places: [Place]) {

@@ -19,11 +19,6 @@ spec fn are_gaps(names: [[u8]], places: [Place], batch: [Place], gaps: [Gap]) ->
     }
 }
 
-// Whether the places so far are right, though some names may be missing.
-spec fn is_chain(names: [[u8]], out: [Place]) -> Bool {
-  every at in 0..out.size { is_right_at(names, out, at) }
-}
-
 // Whether `out` repeats no index, and has none of those that are still to come.
 spec fn are_apart(out: [Place], places: [Place], copied: Size, batch: [Place], k: Size) -> Bool {
   every j in 0..out.size {
