@@ -96,6 +96,8 @@ proof fn others_keep_their_order(
   claim other_indexes(out, edited) == other_indexes(places, edited)
 
   rest = indexes(others)
+
+  // Both lists are the rest with the edited index put in somewhere, and the filter takes it out.
   prove indexes(places) == rest[..from] + [edited] + rest[from..]
   prove indexes(out) == rest[..gap.at] + [edited] + rest[gap.at..]
   filter_ignores(rest, from, edited)
