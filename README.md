@@ -60,12 +60,18 @@ fn main() {
   for range in prefixsort.duplicates(names, places) {
     Console.print("{in_order[range.start]} is there {range.end - range.start} times")
   }
+
+  // The second ethanol was mistyped. Report each correction before you make the next.
+  names[5] = "butanol"
+  places = prefixsort.correct(names, places, 5)
+  Console.print("{names[places[0].index]} now comes first")
 }
 ```
 ```
 ethan: ethanal, ethane, ethanol, ethanol
 methenol goes astray after 4 bytes
 ethanol is there 2 times
+butanol now comes first
 ```
 
 | Call | What it gives |
