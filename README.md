@@ -77,6 +77,7 @@ butanol now comes first
 | Call | What it gives |
 |-|-|
 | `add(names, places)` | The places of the whole list, just as `sort` would give them |
+| `correct(names, places, edited)` | The places of the same N names, now that the one at index `edited` has a new spelling, just as `sort` would give them. Any batch stays unadded |
 | `find(names, places, query)` | The `range` of positions whose names equal the query, and in `matched` the most leading bytes that any covered name shares with it. If no name matches, the range is empty, and lies where the query would go |
 | `find_prefix(names, places, prefix)` | The same, for the names that begin with the prefix |
 | `duplicates(names, places)` | The whole range of each name that occurs more than once, in order |
@@ -84,16 +85,19 @@ butanol now comes first
 
 A position counts places from 0, and a range leaves out its `end`. A query can be text or bytes. For other items, add `_by` to a call's name and pass `name_of` last, as in `find_by(rows, places, "ethanol", row => row.name.bytes)`.
 
-**Check doubtful places first,** such as those that you've loaded, or whose list may have been edited. With wrong places, the other requests may refuse or answer wrongly, though none crashes or hangs, and adding never loses or repeats a name. If the check finds a wrong position, sort again.
+**Report each correction before you make the next.** Edit one name, and call `correct` with its index and the places from before the edit. If other names were edited too, it may refuse or answer wrongly, so sort again in that case. The name keeps its index, and if its new spelling equals other names, that index decides where it goes among them.
+
+**Check doubtful places first,** such as those that you've loaded, or whose list may have been edited. With wrong places, the other requests may refuse or answer wrongly, though none crashes or hangs, and neither adding nor correcting ever loses or repeats a name. If the check finds a wrong position, sort again.
 
 A request refuses by failing with a `Refusal`, which you can `catch` and print.
 
 | Refusal | When |
 |-|-|
 | `:too_many_places` | Any request is given more places than names |
-| `:index_too_large(position)` | An index isn't below N. Adding always notices, and a lookup or a list of duplicates does if it comes to read that name |
-| `:index_repeated(position)` | Adding is given an index twice |
-| `:out_of_order` | Adding or a lookup happens to notice that the places aren't in their names' order |
+| `:index_too_large(position)` | An index isn't below N. Adding and correcting always notice, and a lookup or a list of duplicates does if it comes to read that name |
+| `:index_repeated(position)` | Adding or correcting is given an index twice |
+| `:out_of_order` | Adding, correcting or a lookup happens to notice that the places aren't in their names' order |
+| `:edited_index_too_large` | Correcting is given an edited index that isn't below N |
 
 `stet build bench/catalogue.stet -o tmp/catalogue && tmp/catalogue` times these on the shuffled library of ten million names, on the machine that's described below.
 
@@ -104,12 +108,15 @@ A request refuses by failing with a `Refusal`, which you can `catch` and print.
 | Add 1% | 0.13 s | 0.28 s |
 | Add 6% | 0.28 s | 0.96 s |
 | Add 10%, which sorts afresh | 0.52 s | 2.1 s |
+| Correct a name, moving it from last to first | 0.10 s | 0.10 s |
 | Look up a name | 3 µs | 3 µs |
 | Look up a prefix | 2 µs | 2 µs |
 | List the duplicates | 0.14 s | 0.15 s |
 | Check the places | 0.50 s | 2.1 s |
 
 Among ten million names, a lookup reads at most 48, and adding reads at most 24 old names for each new one. Adding still goes through all the places to make the new ones, so add a batch at once and not a name at a time. A batch that's over a sixteenth of the whole list is sorted afresh with the rest. Either way, adding stays within the sort's limit on memory, apart from your old places.
+
+A correction reads at most 25 of ten million names. Like adding, it goes through all the places, and stays within that limit on memory.
 
 ## Speed and memory
 `stet build bench/main.stet -o tmp/bench && tmp/bench` sorts ten million names of about a hundred bytes, and `STET_CORES=1` holds it to one core. These are its times on a shared four-core Xeon with AVX-512, where they vary by a third or more. With AVX2 alone, most inputs take up to a quarter longer.
@@ -139,6 +146,7 @@ The buckets below are chosen from a sample with a fixed seed. If input defeats t
 | lanes.stet, slots.stet | The same merge, 64 at a time in vector lanes, with each key and index in 32 bits |
 | cache.stet | Up to 254 bytes of each name in one group, which is where the lanes break their ties |
 | adding.stet | Sorts a batch by itself, and puts each of its names in its gap among the old places |
+| correcting.stet | Takes an edited name out of the places, and puts it in its gap among the others |
 | search.stet | The binary search that finds such a gap, or each end of a lookup's range |
 | repeats.stet, checking.stet | List the duplicates, and test the places that a caller hands back |
 | order.stet, sorted.stet, level.stet, proofs/, proved.stet | The terms and lemmas for the proofs, none of which is compiled. `stet doc FILE --code` prints any other file without its proofs |
@@ -154,11 +162,13 @@ The buckets below are chosen from a sample with a fixed seed. If input defeats t
 
 Of the catalogue's requests:
 - Adding to the right places gives just what sorting the whole list gives. So batches that are added in turn do too, however they're split.
+- If the places were right before one name was edited, correcting it gives just what sorting the covered names gives, whatever its old and new spellings are.
+- Whatever the places are, a correction leaves the other names in the same order among themselves.
 - With right places, a lookup's range has every name that matches and no other, and begins after just the names that are less than the query. The bytes matched are exact.
 - With right places, the duplicates are the whole range of each repeated name, in order, and nothing else.
 - The check passes the places that sorting gives, and no others. Otherwise it gives the first wrong position.
-- Every request refuses more places than names, and none refuses right places. Adding refuses an index that's repeated or isn't below N.
-- Whatever the places are, every request ends and no check in it can crash, and if adding answers, it has each name exactly once.
+- Every request refuses more places than names, and none refuses right places, except that correcting refuses an edited index that isn't below N. Adding and correcting refuse places with an index that's repeated or isn't below N.
+- Whatever the places are, every request ends and no check in it can crash, and if adding or correcting answers, it has each name exactly once. For a correction, those are the covered names.
 
 Your text can't be changed, since every call only borrows it for reading.
 
@@ -167,14 +177,14 @@ Your text can't be changed, since every call only borrows it for reading.
 - The same goes for the catalogue, whose answers are proved for the `_by` calls, on text and on lists of bytes. `add` and the other calls for text are one line each, and are proved not to crash or hang. That each passes its work to the right `_by` call is only tested.
 - They don't cover running out of memory or of stack. The sort recurses in two places. The plain merge halves its runs at each level, and each turn in the lanes is proved to leave out at least a quarter of the names.
 - They take a parallel loop's passes in order, and rely on Stet to give that result on threads and in vector instructions.
-- `stet add` warns of 72 guards and 2 loops, since it doesn't use the claims that rule those out. Those guards are still checked at run time.
+- `stet add` warns of 1 call of `panic`, 72 guards and 2 loops, since it doesn't use the claims that rule those out. Those guards are still checked at run time.
 
 **Only tested.**
 - The rest of the memory, against a limit of 21 bytes a name and 16 MiB a core. test/ten_million.stet measures it on ten million names, test/memory.stet on long names, lookalikes and crowded buckets, and test/defeated_sample.stet on input that's built to defeat the sample. The tests also check that such input leaves no bucket over three times the usual size.
 - Which text is left unread: names whose keys settle a merge, the lines before a tie in the lanes, the stem that a group or a bucket shares, and the inside of a long piece. The tests change or hide that text, or look at what was cached. Nothing bounds the total that's read.
-- Adding's memory, against the same limit. test/catalogue.stet adds to ten million names on real threads, with the largest batch that's inserted and the smallest that's sorted afresh.
-- How many names a request reads. The tests count them among ten million, for a lookup and for a batch of 100. Another changes the text, to show that listing the duplicates compares none.
-- Which refusal a bad index gets, and the position that it names.
+- The memory for adding and for correcting, against the same limit. test/catalogue.stet corrects one of ten million names, and adds to them on real threads, with the largest batch that's inserted and the smallest that's sorted afresh.
+- How many names a request reads. The tests count them among ten million, for a lookup, a correction and a batch of 100. Another changes the text, to show that listing the duplicates compares none, and one checks that a correction reads none of the batch.
+- Which refusal a bad index in the places gets, and the position that it names.
 - Real threads. test/core_counts.stet checks every place with `STET_CORES` at 1, 2, 3, 7 and 16. The sort gets no more threads than the machine has cores, and so far it has only been run on four.
 
 The tests also compare the sort with a plain insertion sort on generated names, with blocks of many sizes and with arbitrary splits. They compare each request with a plain version too, and give it damaged places. The times above are measured by the benchmarks, and no test checks them.
