@@ -156,31 +156,33 @@ The buckets below are chosen from a sample with a fixed seed. If input defeats t
 - The names come back in bytewise order, and equal names in the order that you gave them.
 - Each name comes back exactly once.
 - Each shared length is exact, and the first is 0.
-- The sort ends, and no index, sum or other check in it can fail.
-- A core's cache never holds over 7 MiB.
-- The plain merge only searches two names for their first difference if their keys tie, and then begins just past the bytes that are known to match (`goes_first` in runs.stet).
+- The sort ends, and doesn't crash.
+- A cache never holds over 7 MiB of text. The sort's total memory is only tested.
+- The plain merge's comparison (`goes_first` in runs.stet) searches two names for a difference only if their shared lengths and next bytes tie, and then begins just past the bytes that are known to match. That the rest of the sort skips matched bytes is only tested.
 
-Of the catalogue's requests:
+Of the catalogue's requests, where N is the number of places, and right places are those that sorting the first N names gives:
 - Adding to the right places gives just what sorting the whole list gives. So batches that are added in turn do too, however they're split.
 - If the places were right before one name was edited, correcting it gives just what sorting the covered names gives, whatever its old and new spellings are.
 - Whatever the places are, a correction leaves the other names in the same order among themselves.
 - With right places, a lookup's range has every name that matches and no other, and begins after just the names that are less than the query. The bytes matched are exact.
 - With right places, the duplicates are the whole range of each repeated name, in order, and nothing else.
-- The check passes the places that sorting gives, and no others. Otherwise it gives the first wrong position.
-- Every request refuses more places than names, and none refuses right places, except that correcting refuses an edited index that isn't below N. Adding and correcting refuse places with an index that's repeated or isn't below N.
-- Whatever the places are, every request ends and no check in it can crash, and if adding or correcting answers, it has each name exactly once. For a correction, those are the covered names.
+- `first_wrong` passes right places, and no others. Otherwise it gives the first position whose index isn't below N, whose name doesn't follow the one before it, or whose shared length isn't exact. The places before that one agree with each other, but a sort may still move them.
+- Every request refuses more places than names. Adding and correcting refuse places with an index that's repeated or isn't below N, and correcting refuses an edited index that isn't below N.
+- With right places, nothing else is refused.
+- Whatever the places are, no request crashes or hangs.
+- Whatever the places are, an answer from adding has each name exactly once, and one from correcting has each of the first N exactly once.
 
 Your text can't be changed, since every call only borrows it for reading.
 
 **Where the proofs stop.**
-- They cover `sort`, and `sort_by` on lists of bytes. With your own type and `name_of`, `sort_by` runs the same code. It's only proved again if a claim of yours relies on it, which adds a few minutes to your first `stet prove`. If your `name_of` panics, so does the sort.
-- The same goes for the catalogue, whose answers are proved for the `_by` calls, on text and on lists of bytes. `add` and the other calls for text are one line each, and are proved not to crash or hang. That each passes its work to the right `_by` call is only tested.
+- They cover `sort`, and the `_by` calls on text and on lists of bytes. With your own type and `name_of`, a `_by` call runs the same code. It's only proved again if a claim of yours relies on it, which adds a few minutes to your first `stet prove`. If your `name_of` panics, so does the call.
+- `add`, `correct`, `find`, `find_prefix`, `duplicates` and `first_wrong` are each one line that hands the work to its `_by` call. They're proved not to crash or hang, but that they hand it over rightly is only tested.
 - They don't cover running out of memory or of stack. The sort recurses in two places. The plain merge halves its runs at each level, and each turn in the lanes is proved to leave out at least a quarter of the names.
 - They take a parallel loop's passes in order, and rely on Stet to give that result on threads and in vector instructions.
-- `stet add` warns of 1 call of `panic`, 72 guards and 2 loops, since it doesn't use the claims that rule those out. Those guards are still checked at run time.
+- `stet add` warns of 1 call of `panic`, 72 checks that could fail at run time and 2 loops that may not end. The proofs rule all of those out, but `stet add` doesn't use them, and the checks still run.
 
 **Only tested.**
-- The rest of the memory, against a limit of 21 bytes a name and 16 MiB a core. test/ten_million.stet measures it on ten million names, test/memory.stet on long names, lookalikes and crowded buckets, and test/defeated_sample.stet on input that's built to defeat the sample. The tests also check that such input leaves no bucket over three times the usual size.
+- The sort's memory, against a limit of 21 bytes a name and 16 MiB a core. test/ten_million.stet measures it on ten million names, test/memory.stet on long names, lookalikes and crowded buckets, and test/defeated_sample.stet on input that's built to defeat the sample. The tests also check that such input leaves no bucket over three times the usual size.
 - Which text is left unread: names whose keys settle a merge, the lines before a tie in the lanes, the stem that a group or a bucket shares, and the inside of a long piece. The tests change or hide that text, or look at what was cached. Nothing bounds the total that's read.
 - The memory for adding and for correcting, against the same limit. test/catalogue.stet corrects one of ten million names, and adds to them on real threads, with the largest batch that's inserted and the smallest that's sorted afresh.
 - How many names a request reads. The tests count them among ten million, for a lookup, a correction and a batch of 100. Another changes the text, to show that listing the duplicates compares none, and one checks that a correction reads none of the batch.
