@@ -2,6 +2,7 @@
 // where the limit is tightest. A peak never falls, so each load gets a process of its own.
 
 import exec
+import ../adding { parts_per_batch }
 import ../prefixsort { Place }
 import ./support/checks { Fault }
 import ./support/hostile { Recipe }
@@ -16,10 +17,28 @@ const bytes_per_place = 16
 fn loads() -> List<Load> {
   // Six crowded buckets, whose names look alike to the cache for turn after turn.
   crowded = Recipe { count: 343_200, families: 6, in_order: 40, nested: 749, long: 1, tail: 70 }
+
+  // Just short numbers, in no order.
+  plain = Recipe { count: 3_000_000, families: 1, in_order: 0, nested: 0, long: 0, tail: 0 }
   [
     Load { recipe: crowded, requests: [:sort(321_749), :add(343_200)] },
     Load { recipe: Recipe { ..crowded, count: 345_000 }, requests: [:sort(345_000)] },
+    Load {
+      recipe: plain,
+      requests: [:sort(2_600_000), :sort(2_600_000)] + growth(1_400_000, 2_900_000),
+    },
   ]
+}
+
+// Sorts `first` names, and then adds the largest batches that are inserted, up to `last`.
+fn growth(first: Size, last: Size) -> List<Request> {
+  var requests: List<Request> = [:sort(first)], count = first
+  while count < last {
+    count = min(last, count + count / (parts_per_batch - 1))
+    requests.push(:add(count))
+  }
+
+  requests
 }
 
 fn main() {
