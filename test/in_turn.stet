@@ -2,17 +2,20 @@
 // where the limit is tightest. A peak never falls, so each load gets a process of its own.
 
 import exec
+import random
 import ../adding { parts_per_batch }
 import ../prefixsort { Place }
 import ./support/checks { Fault }
 import ./support/hostile { Recipe }
 
 // A number is how many of the names the request is given.
-type Request = sort(Size) | add(Size)
+type Request = sort(Size) | add(Size) | correct
 
-data Load { recipe: Recipe, requests: List<Request> }
+// The names defeat the sample of a sort of each of the `defeated` sizes.
+data Load { recipe: Recipe, defeated: List<Size>, requests: List<Request> }
 
 const bytes_per_place = 16
+const drawn_count = 36
 
 fn loads() -> List<Load> {
   // Six crowded buckets, whose names look alike to the cache for turn after turn.
@@ -21,13 +24,70 @@ fn loads() -> List<Load> {
   // Just short numbers, in no order.
   plain = Recipe { count: 3_000_000, families: 1, in_order: 0, nested: 0, long: 0, tail: 0 }
   [
-    Load { recipe: crowded, requests: [:sort(321_749), :add(343_200)] },
-    Load { recipe: Recipe { ..crowded, count: 345_000 }, requests: [:sort(345_000)] },
+    Load { recipe: crowded, defeated: [343_200], requests: [:sort(321_749), :add(343_200)] },
+    Load {
+      recipe: Recipe { ..crowded, count: 345_000 },
+      defeated: [345_000],
+      requests: [:sort(345_000)],
+    },
     Load {
       recipe: plain,
+      defeated: [],
       requests: [:sort(2_600_000), :sort(2_600_000)] + growth(1_400_000, 2_900_000),
     },
-  ]
+  ] + List.filled_by(drawn_count, seed => drawn_load(u64(seed)))
+}
+
+// Most lists are short, since a long one's spare byte for each name would hide some scratch space.
+fn drawn_load(seed: u64) -> Load {
+  var rng = random.new(seed)
+  count = if seed % 12 == 0 {
+    rng.between(1_000_000, 2_500_000)
+  } else {
+    rng.between(65_000, 600_000)
+  }
+
+  requests = drawn_requests(count, edit rng)
+  defeated = requests.filter_map(request => match request {
+    :sort(size) | :add(size) => some(size)
+    :correct => none
+  })
+
+  Load { recipe: drawn_recipe(count, edit rng), defeated, requests }
+}
+
+// The buckets are crowded, or else all the names are in one. Tails reach any plane of the cache.
+fn drawn_recipe(count: Size, edit rng: random.Rng) -> Recipe {
+  Recipe {
+    count,
+    families: if rng.below(6) == 0 { 1 } else { count.ceil_div(rng.between(45_000, 66_000)) },
+    in_order: rng.below(101) * rng.below(2),
+    nested: if rng.below(4) == 0 { rng.below(900) } else { rng.between(720, 750) },
+    long: if rng.below(4) == 0 { 1000 } else { 1 },
+    tail: 16 * rng.between(1, 4),
+  }
+}
+
+// Returns requests that end with all the names. It works backward from there.
+fn drawn_requests(most: Size, edit rng: random.Rng) -> List<Request> {
+  var requests = List<Request>(), count = most
+  for _ in 0..rng.between(2, 8) {
+    match rng.below(6) {
+      0 => requests.push(:correct)
+      1 => {
+        requests.push(:sort(count))
+        count = rng.between(most / 2, most)
+      }
+      else => {
+        // About half of these batches are inserted, and the others are sorted afresh.
+        requests.push(:add(count))
+        count -= rng.below(2 * count / parts_per_batch)
+      }
+    }
+  }
+
+  requests.push(:sort(count))
+  requests.reversed()
 }
 
 // Sorts `first` names, and then adds the largest batches that are inserted, up to `last`.
@@ -64,7 +124,7 @@ fn main() {
 }
 
 fn measure(title: Str, load: Load) {
-  text = hostile.lines(load.recipe, [load.recipe.count])
+  text = hostile.lines(load.recipe, load.defeated)
   var names = List<Str>()
   names.reserve(load.recipe.count)
   for name in text.words() { names.push(name) }
@@ -76,6 +136,11 @@ fn measure(title: Str, load: Load) {
     places = match request {
       :sort(count) => prefixsort.sort(names[..count])
       :add(count) => prefixsort.add(names[..count], places)
+      :correct => {
+        edited = places[places.size - 1].index
+        names[edited] = ""
+        prefixsort.correct(names, places, edited)
+      }
     }
 
     // The peak may be that of an earlier request, which had a higher limit.
