@@ -157,7 +157,7 @@ The buckets below are chosen from a sample with a fixed seed. If input defeats t
 - Each name comes back exactly once.
 - Each shared length is exact, and the first is 0.
 - The sort ends, and doesn't crash.
-- A cache never holds over 7 MiB of text. The sort's total memory is only tested.
+- A cache never holds over 3.5 MiB of text. The sort's total memory is only tested.
 - The plain merge's comparison (`goes_first` in runs.stet) searches two names for a difference only if their shared lengths and next bytes tie, and then begins just past the bytes that are known to match. That the rest of the sort skips matched bytes is only tested.
 
 Of the catalogue's requests, where N is the number of places, and right places are those that sorting the first N names gives:

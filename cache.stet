@@ -23,9 +23,13 @@ pub const max_names = 1 << 16
 
 pub const plane_count = reach / line_size + 1
 
-// The most names that are cached at once. One long name is enough to need every plane, so this sets
-// the cache's memory. Most buckets of the usual size fit (passes.stet).
+// The most names that are cached at once. Most buckets of the usual size fit (passes.stet).
 pub const capacity = 27 * 1024
+
+// A name is long if it needs over half of the planes. Just one is enough to need them for its whole
+// group, so the cache then takes half as many names, in the same memory.
+pub const long_size = plane_count / 2 * line_size
+pub const long_capacity = capacity / 2
 
 // How many names ahead their text is prefetched.
 const lookahead = 24
@@ -39,15 +43,23 @@ pub type Cache {
 }
   claim holds_forms(@bytes, @plane_size, @forms)
   // Each core has a cache, so it has to stay small whatever the names are.
-  claim @bytes.size <= 7 << 20
+  claim @bytes.size <= 3584 << 10
 
 pub fn Cache.new() -> Cache { Cache {} }
 
 // A cache for many groups in turn. It never has to move, which would hold its memory twice over.
 pub fn Cache.with_full_room() -> Cache {
   var bytes = List<u8>()
-  bytes.reserve(plane_count * (capacity + 1) * line_size)
+  bytes.reserve(plane_count * (long_capacity + 1) * line_size)
   Cache { bytes }
+}
+
+// Returns how many of these names can be cached at once, without the first `skip` bytes of each.
+pub fn room_for(names: [[u8]], skip: Size) -> Size {
+  claim has_room(names, skip, result) and (result > 0 or names.is_empty())
+
+  if names.size <= long_capacity { return names.size }
+  if names.all(name => name.size - skip < long_size) { capacity } else { long_capacity }
 }
 
 // Returns where a name's line begins in `bytes`. A plane's first line is spare.
@@ -60,7 +72,7 @@ pub inline fn Cache.line(self, plane: u32, index: u32) -> u32 {
 // Replaces the cached names, and leaves out the first `skip` bytes of each.
 internal simd fn Cache.load(edit self, names: [[u8]], skip: Size) {
   require names.size <= capacity
-  proved require every name in names { skip <= name.size }
+  proved require has_room(names, skip, names.size), every name in names { skip <= name.size }
   claim @forms == forms_of(names, skip)
   claim never panics
   claim terminates
@@ -69,6 +81,7 @@ internal simd fn Cache.load(edit self, names: [[u8]], skip: Size) {
   var longest = skip
   for at, name in names {
     invariant longest >= skip and every i in 0..at { names[i].size <= longest }
+    invariant names.size <= long_capacity or longest - skip < long_size
 
     longest = max(longest, name.size)
   }

@@ -4,7 +4,7 @@ part proofs/groups
 
 import masks
 import cpu/simd512
-import ./cache { Cache, form_of, forms_of, capacity }
+import ./cache { Cache, form_of, forms_of, capacity, has_room, room_for }
 import ./keys { key_at, key_of, shared_length }
 import ./lanes
 import ./level { is_linked }
@@ -37,8 +37,9 @@ internal fn sort_after(names: [[u8]], skip: Size, edit cache: Cache) -> List<Ent
   decreases (names.size, 3)
 
   if names.size < least_for_lanes { return runs.sort(names) }
-  if names.size <= capacity { return sort_in_lanes(names, skip, edit cache) }
-  sort_in_parts(names, skip, edit cache, capacity)
+  part_size = room_for(names, skip)
+  if names.size <= part_size { return sort_in_lanes(names, skip, edit cache) }
+  sort_in_parts(names, skip, edit cache, part_size)
 }
 
 // Gives up at the first name that's out of order, so it costs little unless it succeeds.
@@ -109,7 +110,7 @@ inline fn shared_prefix(a: [u8], b: [u8]) -> Size {
 
 fn sort_in_parts(names: [[u8]], skip: Size, edit cache: Cache, part_size: Size) -> List<Entry> {
   require 0 < part_size <= capacity
-  proved require share_a_stem(names, skip)
+  proved require share_a_stem(names, skip), has_room(names, skip, part_size)
   claim result.size == names.size and is_run(names, result)
   decreases (names.size, 2)
 
@@ -132,7 +133,7 @@ fn sort_in_parts(names: [[u8]], skip: Size, edit cache: Cache, part_size: Size) 
 
 fn sort_in_lanes(names: [[u8]], skip: Size, edit cache: Cache) -> List<Entry> {
   require 0 < names.size <= capacity
-  proved require share_a_stem(names, skip)
+  proved require share_a_stem(names, skip), has_room(names, skip, names.size)
   claim result.size == names.size and is_run(names, result)
   decreases (names.size, 1)
 

@@ -1,4 +1,4 @@
-import ./cache { max_names, reach }
+import ./cache { long_capacity, long_size, max_names, reach }
 import ./helpers { relatives }
 import ./plain
 
@@ -82,6 +82,19 @@ test "groups that just fill the cache or a slot's index, or just don't, agree wi
   names = List.filled_by(count, at => u16(at % 30_000 + 0x101).be_bytes().map(byte => max(byte, 1)))
   var cache = Cache.new()
   expect pairs(names, sort_after(borrowed(names), 0, edit cache)) == plain.standard_sort(names)
+}
+
+test "one long name halves the names that are cached at once, and changes no answer" {
+  set_time_limit(120s)
+  (count, size) = (each(long_capacity, long_capacity + 1), each(long_size - 1, long_size, reach))
+  var names = List.filled_by(count, at => u16(at + 0x101).be_bytes().map(byte => max(byte, 1)))
+  names[9] = List.filled(size, u8('C'))
+  var cache = Cache.new()
+  expect pairs(names, sort_after(borrowed(names), 0, edit cache)) == plain.standard_sort(names)
+
+  // The cache still has the last part.
+  last_part = if count > long_capacity and size >= long_size { 1 } else { count }
+  expect cache.plane_size == (last_part + 1) * 64
 }
 
 // These tests show which text is left unread.

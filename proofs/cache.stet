@@ -2,6 +2,12 @@
 
 part of cache
 
+// Whether any `count` of these names fit in a cache.
+pub spec fn has_room(names: [[u8]], skip: Int, count: Int) -> Bool {
+  count <= long_capacity
+    or (count <= capacity and every name in names { name.size - skip < long_size })
+}
+
 // The size of a name's cached form.
 pub spec fn form_size(name: [u8], skip: Int) -> Int {
   opaque
