@@ -135,7 +135,7 @@ Names that have a zero byte before they differ, or that keep parting from each o
 
 A long list takes about 20 bytes for each name, 16 of which are the result, and some scratch space for each core. For the ten million names that's about 7 MiB a core, and 220 MiB in all on four. The hungriest input that's known takes 14 MiB a core, half of which is the cache of text. The other half grows with the square root of a list that has over 13 million names. A short list's memory is nearly all scratch space: a hundred thousand names take 130 to 360 bytes each.
 
-The buckets below are chosen from a sample with a fixed seed. If input defeats that sample, they're chosen again from the sorted blocks, in a way that no input can defeat. That takes about twice as long, and about the same memory. At worst a bucket is three times the usual size.
+The buckets below are chosen from a sample with a fixed seed. If input defeats that sample, they're chosen again from the sorted blocks, in a way that no input can defeat. That takes about twice as long, and about the same memory. At worst a bucket is two and a half times the usual size.
 
 ## How it works
 | File | Its job |
@@ -182,7 +182,7 @@ Your text can't be changed, since every call only borrows it for reading.
 - `stet add` warns of 1 call of `panic`, 72 checks that could fail at run time and 2 loops that may not end. The proofs rule all of those out, but `stet add` doesn't use them, and the checks still run.
 
 **Only tested.**
-- The sort's memory, against a limit of 21 bytes a name and 16 MiB a core. test/ten_million.stet measures it on ten million names, test/memory.stet on long names, lookalikes and crowded buckets, and test/defeated_sample.stet on input that's built to defeat the sample. The tests also check that such input leaves no bucket over three times the usual size.
+- The sort's memory, against a limit of 21 bytes a name and 16 MiB a core. test/ten_million.stet measures it on ten million names, test/memory.stet on long names, lookalikes and crowded buckets, and test/defeated_sample.stet on input that's built to defeat the sample. The tests also check that such input leaves no bucket over two and a half times the usual size.
 - Which text is left unread: names whose keys settle a merge, the lines before a tie in the lanes, the stem that a group or a bucket shares, and the inside of a long piece. The tests change or hide that text, or look at what was cached. Nothing bounds the total that's read.
 - The memory for adding and for correcting, against the same limit. test/catalogue.stet corrects one of ten million names, and adds to them on real threads, with the largest batch that's inserted and the smallest that's sorted afresh.
 - How many names a request reads. The tests count them among ten million, for a lookup, a correction and a batch of 100. Another changes the text, to show that listing the duplicates compares none, and one checks that a correction reads none of the batch.

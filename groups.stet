@@ -206,11 +206,13 @@ fn finish_lookalikes(names: [[u8]], edit run: [Entry], edit cache: Cache) {
     return
   }
 
-  (first_key, indexes) = (run[0].key, run.map(entry => entry.index))
-  rests = indexes.map(index => names[index][seen..])
+  rests = run.map(entry => names[entry.index][seen..])
 
   // The lanes get another turn only if this one set a good part of the names aside.
   sorted = if 4 * run.size <= 3 * names.size { sort(rests, edit cache) } else { runs.sort(rests) }
+
+  // These are saved only now, so that they aren't held through all the later turns.
+  (first_key, indexes) = (run[0].key, run.map(entry => entry.index))
   for at, entry in sorted {
     invariant every i in 0..at { is_put_back(names, indexes, seen, sorted[i], run[i]) }
 

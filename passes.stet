@@ -41,12 +41,12 @@ const items_ahead = 32
 const samples_per_bucket = 16
 
 // A bucket is merged on one core, with over ten words for each of its names. So if one comes out at
-// more than this many times the usual size, the splitters are chosen again.
-const most_crowding = 3
+// more than two and a half times the usual size, the splitters are chosen again.
+fn most_in_bucket(block_size: BlockSize) -> Size { blocks_per_bucket * block_size * 5 / 2 }
 
 // They then come from one name in this many of the sorted blocks. Each piece has fewer than this
 // many names that its samples don't stand for. `block_size_for` allows few enough blocks for those
-// to fit in the room that `most_crowding` leaves, whatever the input is.
+// to fit in the room that `most_in_bucket` leaves, whatever the input is.
 const sample_stride = 16
 
 // The table of cuts has four bytes for each pair of a block and a bucket. Blocks grow for very long
@@ -92,9 +92,7 @@ fn sort_blocks<T: Any>(
   bucket_count = count_buckets(items.size, block_size)
   splitters = choose_splitters(items, name_of, first_sample(items.size, block_size), bucket_count)
   sorted = blocks.sort(items, name_of, block_size, splitters)
-  if sorted.largest_bucket() <= most_crowding * blocks_per_bucket * block_size {
-    return (splitters, sorted)
-  }
+  if sorted.largest_bucket() <= most_in_bucket(block_size) { return (splitters, sorted) }
 
   better = choose_splitters(items, name_of, sorted.sample(sample_stride), bucket_count)
   (better, blocks.sort(items, name_of, block_size, better))

@@ -61,18 +61,18 @@ fn defeat_sample(edit names: [List<u8>], block_size: BlockSize, goes_last: Bool)
   }
 }
 
-test "no bucket is over three times the usual size, even if the input defeats the sample" {
+test "no bucket is over 2.5 times the usual size, even if the input defeats the sample" {
   var names = patterned(each(Pattern.all))
   defeat_sample(edit names, 128, each(false, true))
   (splitters, sorted) = sort_blocks(names, bytes_of, 128)
   bounds = sorted.bucket_bounds()
-  for k in 1..bounds.size { expect bounds[k] - bounds[k - 1] <= 3 * 384 }
+  for k in 1..bounds.size { expect bounds[k] - bounds[k - 1] <= 384 * 5 / 2 }
   expect pairs(merge_buckets(names, bytes_of, splitters, sorted)) == plain.standard_sort(names)
 }
 
 // The sampled names in one stretch of the order are moved to its start, so no splitter falls in it.
 test "a crowded bucket is split, wherever it is" {
-  (start, width) = (each(0, 1000, 2000), each(3 * 384 + 60, 2000))
+  (start, width) = (each(0, 1000, 2000), each(384 * 5 / 2 + 60, 3 * 384 + 60, 2000))
   var names = patterned(:rising)
   for index in first_sample(names.size, 128) {
     if start <= index < start + width { names[index] = start.zero_pad(4).into_bytes() }
@@ -80,7 +80,7 @@ test "a crowded bucket is split, wherever it is" {
 
   (_, sorted) = sort_blocks(names, bytes_of, 128)
   bounds = sorted.bucket_bounds()
-  for k in 1..bounds.size { expect bounds[k] - bounds[k - 1] <= 3 * 384 }
+  for k in 1..bounds.size { expect bounds[k] - bounds[k - 1] <= 384 * 5 / 2 }
 }
 
 test "related names that defeat the sample agree with the plain sort" (
@@ -97,7 +97,7 @@ test "the second sample leaves no bucket crowded, however long the list is" {
   count = each(21_505, 10_000_000, 12_845_056, 70_000_000, 1 << 32, 1 << 48)
   size = block_size_for(count)
   uncounted = (count.ceil_div(size) + 2) * sample_stride
-  expect blocks_per_bucket * size + uncounted <= most_crowding * blocks_per_bucket * size
+  expect blocks_per_bucket * size + uncounted <= most_in_bucket(size)
 }
 
 test "the table of cuts stays small, however long the list is" {

@@ -16,7 +16,7 @@ type Buckets =
   | crowded  // Just under the size at which the splitters are chosen again.
   | single   // Far over it.
 
-const crowded_size = 62_000
+const crowded_size = 53_000
 
 // It takes ten million names for each cache to be used for several buckets, of uneven sizes.
 table count_for(shape: Shape, buckets: Buckets) -> Size {
@@ -69,7 +69,7 @@ fn measure(shape: Shape, buckets: Buckets) {
 // Each name begins with its family's number. If the sampled names are just those numbers, each
 // family is a bucket.
 fn add_lines(shape: Shape, buckets: Buckets, count: Size, edit text: Text) {
-  family_count = if buckets is :single { 1 } else { count / crowded_size }
+  family_count = if buckets is :single { 1 } else { count.ceil_div(crowded_size) }
   sample = passes.first_sample(count, passes.block_size_for(count))
   var rng = random.new(1), sampled = 0
   for index in 0..count {
