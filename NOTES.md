@@ -8,7 +8,7 @@
 2. Equal names stay in the order that I gave them.
 3. No name is lost or repeated, even if it's empty, a duplicate or a prefix of another.
 4. Each shared length is what I'd count by comparing that name with the one before it.
-5. My text is never moved or changed, and sorting takes only a few words of memory for each name and some megabytes for each core, whatever the names are. For up to ten million names, that's at most 21 bytes and 16 MiB. A short list may keep each core's scratch space. Adding a batch has the same limit, counted over the whole list, apart from my old places. So has correcting a name.
+5. My text is never moved or changed, and sorting takes only a few words of memory for each name and some megabytes for each core, whatever the names are. For up to ten million names, that's at most 21 bytes and 16 MiB. A short list may keep each core's scratch space. Adding a batch has the same limit, counted over the whole list, apart from my old places. So has correcting a name. That holds when one process makes several requests in turn, too.
 6. A merge doesn't compare bytes again that it knows to match, so ten million long names sort in seconds. These are the exceptions:
    - In vector lanes, a tie resumes at the start of the 64-byte line that has the first unknown byte. To find where each lane begins, a few names are compared from the start of what's cached.
    - Each pass, and each turn in the lanes, begins afresh, apart from a stem that all of its names are known to share. So a bucket compares the names of its short pieces again. It skips what its two splitters share, unless those pieces have fewer than 400 names in all.

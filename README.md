@@ -149,6 +149,7 @@ The buckets below are chosen from a sample with a fixed seed. If input defeats t
 | correcting.stet | Takes an edited name out of the places, and puts it in its gap among the others |
 | search.stet | The binary search that finds such a gap, or each end of a lookup's range |
 | repeats.stet, checking.stet | List the duplicates, and test the places that a caller hands back |
+| lists.stet | Makes each list that grows with the number of names, so that its memory goes back to the system when it's freed |
 | order.stet, sorted.stet, level.stet, proofs/, proved.stet | The terms and lemmas for the proofs, none of which is compiled. `stet doc FILE --code` prints any other file without its proofs |
 
 ## What's proved, and what's tested

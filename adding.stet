@@ -6,6 +6,7 @@ part proofs/adding
 
 import parallel
 import ./checking
+import ./lists
 import ./order { names_of, precedes, shared_size }
 import ./passes { is_sorted }
 import ./prefixsort { Place, Refusal, sort_by }
@@ -16,6 +17,9 @@ import ./sorted { has_each_once, is_chain }
 // Inserting takes several more words for each new name, and this keeps those within the sort's
 // limit on memory.
 pub const parts_per_batch = 16
+
+// A parallel loop makes a list of its own, so this keeps that one small (lists.stet).
+const searches_at_once = 32 * 1024
 
 pub fn add<T: Any>(items: [T], name_of: pure fn(T) -> [u8], places: [Place]) -> List<Place>
     fails Refusal {
@@ -55,13 +59,55 @@ fn insert<T: Any>(items: [T], name_of: pure fn(T) -> [u8], places: [Place]) -> L
   prove names_of(old_items, name_of) == names[..places.size]
   prove names_of(new_items, name_of) == names[places.size..]
   proof sorted.are_ordered(names[places.size..], batch)
-  gaps = parallel.map(batch, place => {
-    search.find_gap(old_items, name_of, places, name_of(new_items[place.index]), :end_of_name)
-  })
-
+  gaps = find_gaps(old_items, new_items, name_of, places, batch)
   prove every gap in gaps { gap.at <= places.size }
   prove if is_sorted(names[..places.size], places) { are_gaps(names, places, batch, gaps) }
   weave(places, batch, gaps)
+}
+
+// Returns the gap among the old places for each of the batch's.
+fn find_gaps<T: Any>(
+  old_items: [T],
+  new_items: [T],
+  name_of: pure fn(T) -> [u8],
+  places: [Place],
+  batch: [Place],
+) -> List<Gap> fails Refusal {
+  spec old_names = names_of(old_items, name_of)
+  spec new_names = names_of(new_items, name_of)
+  proved require every place in batch { place.index < new_items.size }
+  claim if succeeds {
+    result.size == batch.size and every gap in result { gap.at <= places.size }
+  }
+
+  claim if is_chain(old_names, places) {
+    succeeds and every k, gap in result {
+      is_gap(old_names, places, new_names[batch[k].index], :end_of_name, gap)
+    }
+  }
+
+  var gaps = lists.reserved<Gap>(batch.size, item_size: 24)
+  while gaps.size < batch.size {
+    invariant gaps.size <= batch.size and every gap in gaps { gap.at <= places.size }
+    invariant if is_chain(old_names, places) {
+      every k, gap in gaps {
+        is_gap(old_names, places, new_names[batch[k].index], :end_of_name, gap)
+      }
+    }
+
+    decreases batch.size - gaps.size
+
+    stretch = batch[gaps.size..].first_items(searches_at_once)
+    found = parallel.filled_by(stretch.size, k => {
+      if stretch.get(k + 1) is some(next) { new_items.prefetch(next.index) }
+      name = name_of(new_items[stretch[k].index])
+      search.find_gap(old_items, name_of, places, name, :end_of_name)
+    })
+
+    gaps.extend(found)
+  }
+
+  gaps
 }
 
 // Puts each of the batch's places in its gap. The batch's indexes count from its own first name.
@@ -74,8 +120,8 @@ fn weave(places: [Place], batch: [Place], gaps: [Gap]) -> List<Place> fails Refu
     if are_gaps(names, places, batch, gaps) { succeeds and is_sorted(names, result) }
   }
 
-  var out = List<Place>(), copied: Size = 0, next_shared: Size = 0
-  out.reserve(places.size + batch.size)
+  var out = lists.reserved<Place>(places.size + batch.size, item_size: 16)
+  var copied: Size = 0, next_shared: Size = 0
   for k, gap in gaps {
     invariant copied == if k == 0 { 0 } else { gaps[k - 1].at }
     invariant next_shared == if k == 0 { 0 } else { gaps[k - 1].shared_after }

@@ -7,6 +7,7 @@ import parallel
 import ./cache { Cache }
 import ./groups
 import ./keys { Key, first_difference, key_at }
+import ./lists
 import ./order { key_after, names_of, precedes }
 import ./passes { batch_count }
 import ./runs { Entry, are_marks, is_rank, is_run }
@@ -66,7 +67,7 @@ internal fn sort<T: Any>(
 
   (count, bucket_count) = (items.size.ceil_div(size), splitters.size + 1)
   packing = packing_for(size)
-  var entries = List.filled(items.size, u32(0))
+  var entries = lists.zeros(items.size, u32(0), item_size: 4)
   var cuts = List.filled(count * (bucket_count + 1), u32(0))
   batch_size = count.ceil_div(batch_count)
   parallel.each_index(count.ceil_div(batch_size), batch => {
@@ -225,8 +226,9 @@ pub fn Blocks.sample(self, stride: Size) -> List<Size> {
   require stride > 0
   claim result.size > 0 and are_picks(result, @name_count())
 
-  var picks = List<Size>()
-  for k in 0..@entries.size.ceil_div(stride) {
+  count = @entries.size.ceil_div(stride)
+  var picks = lists.reserved<Size>(count, item_size: 8)
+  for k in 0..count {
     invariant picks.size == k and every pick in picks { pick < @entries.size }
 
     at = k * stride

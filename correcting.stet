@@ -4,6 +4,7 @@
 part proofs/correcting
 
 import ./checking
+import ./lists
 import ./order { names_of, shared_size }
 import ./passes { is_sorted }
 import ./prefixsort { Place, Refusal }
@@ -64,8 +65,7 @@ fn without(places: [Place], from: Size) -> List<Place> {
   claim is_without(places, from, result)
 
   // This leaves room to put the name back, since growing the list would pass the limit on memory.
-  var others = List<Place>()
-  others.reserve(places.size)
+  var others = lists.reserved<Place>(places.size, item_size: 16)
   others.extend(places[..from])
   others.extend(places[from + 1..])
 

@@ -8,6 +8,7 @@ import ./cache { Cache, form_of, forms_of, capacity, has_room, room_for }
 import ./keys { key_at, key_of, shared_length }
 import ./lanes
 import ./level { is_linked }
+import ./lists
 import ./order { share_a_stem, shared_size }
 import ./runs { Entry, are_runs, follows, holds, index_before, is_run }
 import ./slots { Slot, byte_in, index_in, top_in }
@@ -47,8 +48,7 @@ simd fn run_if_sorted(names: [[u8]]) -> List<Entry>? {
   claim if result is some(run) { run.size == names.size and is_run(names, run) }
 
   simd512.enable()
-  var run = List<Entry>(), before: [u8] = []
-  run.reserve(names.size)
+  var run = lists.reserved<Entry>(names.size, item_size: 16), before: [u8] = []
   for index, name in names {
     invariant run.size == index
       and is_run(names, run)
@@ -114,8 +114,7 @@ fn sort_in_parts(names: [[u8]], skip: Size, edit cache: Cache, part_size: Size) 
   claim result.size == names.size and is_run(names, result)
   decreases (names.size, 2)
 
-  var entries = List<Entry>(), bounds: List<Int> = [0]
-  entries.reserve(names.size)
+  var entries = lists.reserved<Entry>(names.size, item_size: 16), bounds: List<Int> = [0]
   while entries.size < names.size {
     // Each part so far is a run of its own.
     invariant are_runs(names, entries, bounds)

@@ -15,6 +15,7 @@ import ./blocks { BlockSize, Blocks, Piece, are_picks, is_in_bucket }
 import ./cache { Cache }
 import ./groups
 import ./keys { first_difference, key_at, shared_length }
+import ./lists
 import ./order { names_of, precedes, shared_size }
 import ./prefixsort { Place }
 import ./runs { Entry, are_apart, are_marks, index_before, is_run }
@@ -141,7 +142,13 @@ fn choose_splitters<T: Any>(
   proved require are_picks(picks, items.size)
   claim result.size == bucket_count - 1 and are_marks(names_of(items, name_of), result)
 
-  names = picks.map(index => name_of(items[index]))
+  var names = lists.reserved<[u8]>(picks.size, item_size: 16)
+  for at, index in picks {
+    invariant are_names_at(names_of(items, name_of), picks[..at], names)
+
+    names.push(name_of(items[index]))
+  }
+
   sample = sort_group(names)
   proof runs.run_is_ordered(names, sample)
 
@@ -185,7 +192,7 @@ fn merge_buckets<T: Any>(
   claim is_sorted(names, result)
 
   bounds = sorted.bucket_bounds()
-  var places = List.filled(items.size, Place { index: 0, shared: 0 })
+  var places = lists.zeros(items.size, Place { index: 0, shared: 0 }, item_size: 16)
 
   batch_size = sorted.bucket_count.ceil_div(batch_count)
   firsts = List.filled_by(batch_count + 1, batch => min(batch * batch_size, sorted.bucket_count))

@@ -7,6 +7,7 @@
 part proofs/runs
 
 import ./keys { Key, first_difference, has_ended, key_at, shared_length }
+import ./lists
 import ./order { key_after, names_of, precedes }
 
 pub data Entry { key: Key, index: Size }
@@ -44,7 +45,8 @@ internal fn merge_all(names: [[u8]], take entries: List<Entry>, bounds: [Int]) -
   proved require are_runs(names, entries, bounds)
   claim result.size == (old entries).size and is_run(names, result)
 
-  var merged = entries, spare = copy merged
+  var merged = entries, spare = lists.reserved<Entry>(merged.size, item_size: 16)
+  spare.extend(merged)
   merge_halves(names, bounds, edit spare, edit merged)
   merged
 }
