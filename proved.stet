@@ -1,6 +1,7 @@
 // The package's rules for any bytes, and not only for text. This file is only here for its proofs,
 // and isn't compiled.
 
+import ./correcting
 import ./order { precedes }
 import ./passes { is_sorted }
 import ./prefixsort { Found, Place, Range, Refusal }
@@ -72,6 +73,45 @@ pub fn correct_bytes(
   }
 
   corrected
+}
+
+// What a caller can do to a list, with the request that README.md's rule asks for after it.
+pub type Change =
+  | append(List<u8>)
+  | add
+  | respell(Size, List<u8>)  // The name at this index, which may be in the batch.
+  | rewrite(List<List<u8>>)  // Any other change, which leaves this list.
+
+// Whatever changes are made by that rule, nothing is refused, and the places are always right for
+// the covered names. Only one list of places is (`sorted.are_unique`), so it's what a sort gives.
+pub fn follow_rule(changes: [Change]) -> (List<List<u8>>, List<Place>) fails Refusal {
+  claim succeeds
+    and result.1.size <= result.0.size
+    and is_sorted(result.0[..result.1.size], result.1)
+
+  var names = List<List<u8>>(), places = sort_bytes(names)
+  for change in changes {
+    invariant places.size <= names.size and is_sorted(names[..places.size], places)
+
+    match change {
+      :append(name) => names.push(name)
+      :add => places = prefixsort.add_by(names, places, bytes_of)
+      :respell(index, name) => if index < names.size {
+        spec before = names[..places.size]
+        names[index] = name
+        if index < places.size {
+          prove correcting.differ_only_at(before, names[..places.size], index)
+          places = prefixsort.correct_by(names, places, index, bytes_of)
+        }
+      }
+      :rewrite(list) => {
+        names = list
+        places = sort_bytes(names)
+      }
+    }
+  }
+
+  (names, places)
 }
 
 // The check passes the places that sorting the covered names gives, and no others.
