@@ -1,8 +1,5 @@
 # Notes
 
-## Open questions
-- Where does a corrected name go when its new spelling equals other names? The ticket puts it in "as a name from a batch would be", and a batch's name follows all of its old equals. But the name keeps its index, so following an equal with a greater index would break rule 2, and the check would reject the new places. I've kept rule 2: it goes among its equals by its index, just as sorting afresh would put it. None of the ticket's cases has such a tie.
-
 ## Rules that must always hold
 1. My names come back in bytewise order, and a name comes before any longer one that begins with it.
 2. Equal names stay in the order that I gave them.
@@ -20,8 +17,9 @@
 10. Whatever places I give, no request crashes or hangs, and neither adding nor correcting ever loses or repeats a name. Every request refuses more places than names, and adding and correcting refuse an index that's repeated or isn't below the number of places. Correcting also refuses an edited index that isn't below that number. A refusal says why.
 11. N places cover my first N names, and only adding looks at any later ones.
 12. Among ten million names, a lookup or a correction reads at most 100, and adding 100 more reads at most 10,000 of the old ones, whatever the names are. Listing the duplicates compares no text.
-13. If my places were right before I edited one name, correcting it gives just what sorting the covered names afresh gives.
+13. If my places were right before I edited one name, correcting it gives just what sorting the covered names afresh gives. So it goes among its equals by its index.
 14. Correcting a name never changes the order of the others among themselves.
+15. If I change my list only as README.md's rule says, my places are always just what one sort of the covered names gives.
 
 ## Other rules
 - The result is the same on any number of cores.

@@ -60,18 +60,12 @@ fn main() {
   for range in prefixsort.duplicates(names, places) {
     Console.print("{in_order[range.start]} is there {range.end - range.start} times")
   }
-
-  // The second ethanol was mistyped. Report each correction before you make the next.
-  names[5] = "butanol"
-  places = prefixsort.correct(names, places, 5)
-  Console.print("{names[places[0].index]} now comes first")
 }
 ```
 ```
 ethan: ethanal, ethane, ethanol, ethanol
 methenol goes astray after 4 bytes
 ethanol is there 2 times
-butanol now comes first
 ```
 
 | Call | What it gives |
@@ -83,11 +77,64 @@ butanol now comes first
 | `duplicates(names, places)` | The whole range of each name that occurs more than once, in order |
 | `first_wrong(names, places)` | None if the places are just what sorting the covered names gives, or else the first wrong position |
 
-A position counts places from 0, and a range leaves out its `end`. A query can be text or bytes. For other items, add `_by` to a call's name and pass `name_of` last, as in `find_by(rows, places, "ethanol", row => row.name.bytes)`.
+An index counts the names in your list, and a position counts places, both from 0. A range is of positions, and leaves out its `end`. A query can be text or bytes. For other items, add `_by` to a call's name and pass `name_of` last, as in `find_by(rows, places, "ethanol", row => row.name.bytes)`.
 
-**Report each correction before you make the next.** Edit one name, and call `correct` with its index and the places from before the edit. If other names were edited too, it may refuse or answer wrongly, so sort again in that case. The name keeps its index, and if its new spelling equals other names, that index decides where it goes among them.
+### When your list changes
+A request can't tell that your list has changed, and stale places can give a wrong answer with no refusal. **Follow this rule,** and your places are always just what one sort of the covered names gives:
+- Places stay right while names are only appended.
+- After one covered name is edited, correct it before any other edit or request.
+- After any other change to the covered names, such as removing, inserting or reordering, sort again.
+- If in doubt, check the places first, above all before removing names that were listed as duplicates.
 
-**Check doubtful places first,** such as those that you've loaded, or whose list may have been edited. With wrong places, the other requests may refuse or answer wrongly, though none crashes or hangs, and neither adding nor correcting ever loses or repeats a name. If the check finds a wrong position, sort again.
+`first_wrong` is the check. If it gives a position or refuses, sort again. Places that you've saved and loaded are doubtful too. This is demo/changes.stet:
+
+```
+import lab/prefixsort
+
+fn main() {
+  var names: List<Str> = ["ethane", "ethanol", "butane", "ethanol", "methane", "benzene"]
+  var places = prefixsort.sort(names)
+
+  // A lookup gives positions, and a correction takes an index. The place at a position has it.
+  found = prefixsort.find(names, places, "ethane").range
+  if found.start < found.end {
+    index = places[found.start].index
+    names[index] = "propane"
+    places = prefixsort.correct(names, places, index)
+    Console.print("corrected index {index}, which was at position {found.start}")
+  }
+
+  // Stale places could list different names as duplicates, so check before you drop any.
+  if prefixsort.first_wrong(names, places) is not none { places = prefixsort.sort(names) }
+
+  // Keep the first name of each range. Removing one at a time would shift the other indexes.
+  var is_dropped = List.filled(names.size, false), kept = List<Str>()
+  for range in prefixsort.duplicates(names, places) {
+    for place in places[range.start + 1..range.end] { is_dropped[place.index] = true }
+  }
+
+  for index, name in names {
+    if not is_dropped[index] { kept.push(name) }
+  }
+
+  // Covered names were removed, so sort again before you go on.
+  names = kept
+  places = prefixsort.sort(names)
+
+  names.push("methanol")
+  places = prefixsort.add(names, places)
+  Console.print(places.map(place => names[place.index]).join(", "))
+}
+```
+```
+corrected index 0, which was at position 2
+benzene, butane, ethanol, methane, methanol, propane
+```
+
+A corrected name keeps its index, and if its new spelling equals other names, that index decides where it goes among them.
+
+### Refusals
+With wrong places, a request may refuse or answer wrongly, though none crashes or hangs, and neither adding nor correcting ever loses or repeats a name.
 
 A request refuses by failing with a `Refusal`, which you can `catch` and print.
 
@@ -99,6 +146,7 @@ A request refuses by failing with a `Refusal`, which you can `catch` and print.
 | `:out_of_order` | Adding, correcting or a lookup happens to notice that the places aren't in their names' order |
 | `:edited_index_too_large` | Correcting is given an edited index that isn't below N |
 
+### What each request costs
 `stet build bench/catalogue.stet -o tmp/catalogue && tmp/catalogue` times these on the shuffled library of ten million names, on the machine that's described below.
 
 | Request | Four cores | One core |
@@ -164,6 +212,7 @@ The buckets below are chosen from a sample with a fixed seed. If input defeats t
 Of the catalogue's requests, where N is the number of places, and right places are those that sorting the first N names gives:
 - Adding to the right places gives just what sorting the whole list gives. So batches that are added in turn do too, however they're split.
 - If the places were right before one name was edited, correcting it gives just what sorting the covered names gives, whatever its old and new spellings are.
+- So if you change your list only as the rule above says, the places are always right, however many changes you make.
 - Whatever the places are, a correction leaves the other names in the same order among themselves.
 - With right places, a lookup's range has every name that matches and no other, and begins after just the names that are less than the query. The bytes matched are exact.
 - With right places, the duplicates are the whole range of each repeated name, in order, and nothing else.

@@ -110,7 +110,8 @@ pub fn add_by<T: Any>(items: [T], places: [Place], name_of: pure fn(T) -> [u8]) 
 }
 
 // Returns the places that sorting the covered names would, now that the name at index `edited` has
-// been changed. `places` are from before that change, so report each one before making the next.
+// been changed. `places` are from before that change, so call this before any other edit or
+// request. A lookup gives a position, whose name's index is `places[position].index`.
 pub fn correct(names: [Str], places: [Place], edited: Size) -> List<Place> fails Refusal {
   claim never panics
   claim terminates

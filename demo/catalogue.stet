@@ -1,4 +1,4 @@
-// Sorts a small library, adds a batch to it, asks about the whole catalogue, and corrects a name.
+// Sorts a small library, adds a batch to it, and asks about the whole catalogue.
 
 import prefixsort
 
@@ -27,9 +27,4 @@ fn main() {
   for range in prefixsort.duplicates(names, places) {
     Console.print("{in_order[range.start]} is there {range.end - range.start} times")
   }
-
-  // The second ethanol was mistyped. Report each correction before you make the next.
-  names[5] = "butanol"
-  places = prefixsort.correct(names, places, 5)
-  Console.print("{names[places[0].index]} now comes first")
 }

@@ -1,12 +1,11 @@
 import system { FakeStdout }
 
-test "the demo finds a family, a mistyped name and a duplicate, which it corrects" {
+test "the demo finds a family, a mistyped name and a duplicate" {
   var stdout = FakeStdout.new()
   with Console = edit stdout { expect main() == 0 }
   expect stdout.out.utf8_lossy().lines() == [
     "ethan: ethanal, ethane, ethanol, ethanol",
     "methenol goes astray after 4 bytes",
     "ethanol is there 2 times",
-    "butanol now comes first",
   ]
 }
