@@ -16,6 +16,9 @@ import ./slots { Slot, byte_in, index_in, top_in }
 // Fewer names than this are sorted sooner by one merge at a time.
 const least_for_lanes = 400
 
+// Each turn in the lanes keeps its lists through all the later ones, so this sets their memory.
+const most_for_another_turn = 7 * 1024
+
 // Names are compared this many bytes at a time, and their text is prefetched this many names ahead.
 const vector_size = 64
 const lookahead = 24
@@ -208,7 +211,8 @@ fn finish_lookalikes(names: [[u8]], edit run: [Entry], edit cache: Cache) {
   rests = run.map(entry => names[entry.index][seen..])
 
   // The lanes get another turn only if this one set a good part of the names aside.
-  sorted = if 4 * run.size <= 3 * names.size { sort(rests, edit cache) } else { runs.sort(rests) }
+  has_turn = 4 * run.size <= 3 * names.size and run.size <= most_for_another_turn
+  sorted = if has_turn { sort(rests, edit cache) } else { runs.sort(rests) }
 
   // These are saved only now, so that they aren't held through all the later turns.
   (first_key, indexes) = (run[0].key, run.map(entry => entry.index))
