@@ -1,5 +1,8 @@
 # Notes
 
+## Open questions
+- Is rule 5 about the process's peak, as the ticket measures it, or also about a `tasks.Limits` cap on memory? I've taken it to be the peak. To keep that within the limit over requests in turn, long lists reserve 32 MiB that they mostly don't write (lists.stet), and such a cap counts all of it. So 300,000 names, which used to sort under a cap of 16 MiB, now need about 70. Without that room, a growing catalogue's peak goes up to 24 MiB over the limit.
+
 ## Rules that must always hold
 1. My names come back in bytewise order, and a name comes before any longer one that begins with it.
 2. Equal names stay in the order that I gave them.

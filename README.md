@@ -181,7 +181,11 @@ A correction reads at most 25 of ten million names. Like adding, it goes through
 
 Names that have a zero byte before they differ, or that keep parting from each other over many hundreds of bytes, are mostly merged without vectors, and take about three times as long. Very long names that are built to be read again at each turn in the lanes can take far longer (NOTES.md).
 
-A long list takes about 20 bytes for each name, 16 of which are the result, and some scratch space for each core. For the ten million names that's about 7 MiB a core, and 220 MiB in all on four. The hungriest input that's known takes 14 MiB a core, half of which is the cache of text. The other half grows with the square root of a list that has over 13 million names. A short list's memory is nearly all scratch space: a hundred thousand names take 130 to 360 bytes each.
+For up to ten million names, whatever they are, sorting, adding and correcting take at most **21 bytes a name and 16 MiB a core,** apart from your old places. That holds when one process makes several requests in turn, too.
+
+A long list takes about 20 bytes for each name, 16 of which are the result, and some scratch space for each core. For the ten million names that's about 6 MiB a core, and 215 MiB in all on four. The hungriest input that's known takes 15.1 of the 16 MiB on one core, after a dozen requests in turn, and the hungriest single sort takes 12. The scratch space grows with the square root of a list that has over 13 million names. A short list's memory is mostly scratch space: a hundred thousand names take 50 to 230 bytes each.
+
+Those figures are the growth of the process's peak. From 65,536 names on, a request also reserves room that it never writes, which makes the runtime give the memory back afterwards. The system and `STET_MEMORY` don't count that room, but the `memory` cap of a server's request or of `tasks.isolated` does, so add 128 MiB to such a cap.
 
 The buckets below are chosen from a sample with a fixed seed. If input defeats that sample, they're chosen again from the sorted blocks, in a way that no input can defeat. That takes about twice as long, and about the same memory. At worst a bucket is two and a half times the usual size.
 
@@ -235,6 +239,7 @@ Your text can't be changed, since every call only borrows it for reading.
 - The sort's memory, against a limit of 21 bytes a name and 16 MiB a core. test/ten_million.stet measures it on ten million names, test/memory.stet on long names, lookalikes and crowded buckets, and test/defeated_sample.stet on input that's built to defeat the sample. The tests also check that such input leaves no bucket over two and a half times the usual size.
 - Which text is left unread: names whose keys settle a merge, the lines before a tie in the lanes, the stem that a group or a bucket shares, and the inside of a long piece. The tests change or hide that text, or look at what was cached. Nothing bounds the total that's read.
 - The memory for adding and for correcting, against the same limit. test/catalogue.stet corrects one of ten million names, and adds to them on real threads, with the largest batch that's inserted and the smallest that's sorted afresh.
+- The memory for requests in turn. test/in_turn.stet measures it on one core, on the hungriest known input, a growing catalogue, and drawn requests on drawn hostile names. It depends on which freed lists Stet's runtime keeps, and has only been measured in native programs on Linux.
 - How many names a request reads. The tests count them among ten million, for a lookup, a correction and a batch of 100. Another changes the text, to show that listing the duplicates compares none, and one checks that a correction reads none of the batch.
 - Which refusal a bad index in the places gets, and the position that it names.
 - Real threads. test/core_counts.stet checks every place with `STET_CORES` at 1, 2, 3, 7 and 16. The sort gets no more threads than the machine has cores, and so far it has only been run on four.

@@ -35,7 +35,39 @@ fn loads() -> List<Load> {
       defeated: [],
       requests: [:sort(2_600_000), :sort(2_600_000)] + growth(1_400_000, 2_900_000),
     },
+    hungriest_load(),
   ] + List.filled_by(drawn_count, seed => drawn_load(u64(seed)))
+}
+
+// The worst that a search over thousands of loads found, which README.md gives the figure for.
+fn hungriest_load() -> Load {
+  recipe = Recipe { count: 582_642, families: 10, in_order: 13, nested: 760, long: 0, tail: 0 }
+  defeating_each(recipe, [
+    :sort(423_125),
+    :sort(421_701),
+    :add(449_814),
+    :add(449_915),
+    :add(449_916),
+    :sort(449_916),
+    :sort(449_916),
+    :add(479_911),
+    :sort(479_911),
+    :add(511_905),
+    :add(546_033),
+    :add(546_133),
+    :sort(546_133),
+    :add(582_542),
+    :add(582_642),
+  ])
+}
+
+fn defeating_each(recipe: Recipe, take requests: List<Request>) -> Load {
+  defeated = requests.filter_map(request => match request {
+    :sort(size) | :add(size) => some(size)
+    :correct => none
+  })
+
+  Load { recipe, defeated, requests }
 }
 
 // Most lists are short, since a long one's spare byte for each name would hide some scratch space.
@@ -48,12 +80,7 @@ fn drawn_load(seed: u64) -> Load {
   }
 
   requests = drawn_requests(count, edit rng)
-  defeated = requests.filter_map(request => match request {
-    :sort(size) | :add(size) => some(size)
-    :correct => none
-  })
-
-  Load { recipe: drawn_recipe(count, edit rng), defeated, requests }
+  defeating_each(drawn_recipe(count, edit rng), requests)
 }
 
 // The buckets are crowded, or else all the names are in one. Tails reach any plane of the cache.
