@@ -56,11 +56,8 @@ fn insert<T: Any>(items: [T], name_of: pure fn(T) -> [u8], places: [Place]) -> L
 
   (old_items, new_items) = (items[..places.size], items[places.size..])
   batch = sort_by(new_items, name_of)
-  prove names_of(old_items, name_of) == names[..places.size]
-  prove names_of(new_items, name_of) == names[places.size..]
   proof sorted.are_ordered(names[places.size..], batch)
   gaps = find_gaps(old_items, new_items, name_of, places, batch)
-  prove every gap in gaps { gap.at <= places.size }
   prove if is_sorted(names[..places.size], places) { are_gaps(names, places, batch, gaps) }
   weave(places, batch, gaps)
 }

@@ -1,7 +1,6 @@
 // The package's rules for any bytes, and not only for text. This file is only here for its proofs,
 // and isn't compiled.
 
-import ./correcting
 import ./order { precedes }
 import ./passes { is_sorted }
 import ./prefixsort { Found, Place, Range, Refusal }
@@ -97,10 +96,8 @@ pub fn follow_rule(changes: [Change]) -> (List<List<u8>>, List<Place>) fails Ref
       :append(name) => names.push(name)
       :add => places = prefixsort.add_by(names, places, bytes_of)
       :respell(index, name) => if index < names.size {
-        spec before = names[..places.size]
         names[index] = name
         if index < places.size {
-          prove correcting.differ_only_at(before, names[..places.size], index)
           places = prefixsort.correct_by(names, places, index, bytes_of)
         }
       }
