@@ -3,6 +3,7 @@
 
 import exec
 import random
+import tasks
 import ../adding { parts_per_batch }
 import ../prefixsort { Place }
 import ./support/checks { Fault }
@@ -134,20 +135,21 @@ fn main() {
     return measure("load {number}", loads()[number])
   }
 
-  var failures = 0
-  for number in 0..loads().size {
-    start = exec.Start {
-      settings: [exec.EnvVar { name: "STET_CORES", value: "1" }],
-      output: :inherit,
-      error: :inherit,
-    }
-
-    if exec.run("/proc/self/exe {number}", start).code() != 0 { failures += 1 }
-  }
-
+  numbers = List.filled_by(loads().size, number => number)
+  failures = tasks.map(numbers, max_tasks: 4, number => has_failed(number)).count(failed => failed)
   if failures > 0 {
-    fail Fault { load: "{failures} of {loads().size}", what: "the run failed" }
+    fail Fault { load: "{failures} of {numbers.size}", what: "the run failed" }
   }
+}
+
+fn has_failed(number: Int) -> Bool {
+  start = exec.Start {
+    settings: [exec.EnvVar { name: "STET_CORES", value: "1" }],
+    output: :inherit,
+    error: :inherit,
+  }
+
+  exec.run("/proc/self/exe {number}", start).code() != 0
 }
 
 fn measure(title: Str, load: Load) {
