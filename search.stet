@@ -123,6 +123,10 @@ pub fn find_gap<T: Any>(
     }
 
     middle = (low + high) / 2
+
+    // One of these two is the next middle, whose place can be fetched while this name is.
+    places.prefetch((low + middle) / 2)
+    places.prefetch((middle + 1 + high) / 2)
     name = name_at(items, name_of, places, middle)
 
     // A name between two others begins with the bytes that both of them share with the query.
