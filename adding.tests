@@ -30,7 +30,10 @@ test "adding refuses an index that's too large or repeated, even with no batch" 
 }
 
 test "a refusal says why" {
+  expect "{Refusal.too_many_places}" == "there are more places than names"
   expect "{Refusal.index_repeated(5)}" == "the index at position 5 is also at an earlier one"
+  expect "{Refusal.index_too_large(4)}"
+    == "the index at position 4 isn't below the number of places"
 }
 
 test "every split of every list of four short names is inserted as the plain sort would" {

@@ -56,6 +56,34 @@ test "a name that's corrected into a duplicate is listed with its equals" {
   expect prefixsort.duplicates(names, places) == [Range { start: 2, end: 5 }]
 }
 
+test "an edit can leave the places right, or leave just a length wrong" {
+  var names = list_a()
+  names[4] = "propane"
+  expect prefixsort.first_wrong(names, places_of_a()) is none
+
+  names[4] = "ethyne"
+  expect prefixsort.first_wrong(names, places_of_a()) == 5
+  expect pairs(prefixsort.correct(names, places_of_a(), 4))
+    == [(2, 0), (5, 0), (1, 3), (0, 5), (3, 7), (4, 3)]
+}
+
+data Compound { name: Text }
+
+fn name_of(compound: Compound) -> [u8] { compound.name.bytes }
+
+test "a catalogue can be kept of records" {
+  var shelf: List<Compound> = [Compound { name: "toluene" }, Compound { name: "thymol" }]
+  var places = prefixsort.sort_by(shelf, name_of)
+  shelf.push(Compound { name: "toluene" })
+  places = prefixsort.add_by(shelf, places, name_of)
+  expect pairs(places) == [(1, 0), (0, 1), (2, 7)]
+
+  shelf[1].name = "toluene"
+  places = prefixsort.correct_by(shelf, places, 1, name_of)
+  expect pairs(places) == [(0, 0), (1, 7), (2, 7)]
+  expect prefixsort.duplicates_by(shelf, places, name_of) == [Range { start: 0, end: 3 }]
+}
+
 type Step = append | add | respell | remove | insert | reorder
 
 fn bytes_of(name: List<u8>) -> [u8] { name[..] }

@@ -36,6 +36,19 @@ test "the check refuses more places than names" {
   expect prefixsort.first_wrong(list_a()[..5], places_of_a()) fails :too_many_places
 }
 
+test "when several things are wrong, one refusal comes first" {
+  var places = places_of_a()
+  places[2].index = 5
+  places[4].index = 9
+  expect prefixsort.add(list_a(), places) fails :index_repeated(2)
+  expect prefixsort.correct(list_a(), places, 0) fails :index_repeated(2)
+  expect prefixsort.correct(list_a(), places, 6) fails :edited_index_too_large
+  expect prefixsort.correct(list_a()[..5], places, 6) fails :too_many_places
+
+  places[2].index = 1
+  expect prefixsort.add(list_a(), places) fails :index_too_large(4)
+}
+
 test "damaged places are wrong where the plain check says, unless they're as before" (
   seed: u64,
   count: u8,

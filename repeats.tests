@@ -14,10 +14,21 @@ test "no names, or one empty name, have no duplicates" {
   expect duplicates([""], places_of([(0, 0)])).is_empty()
 }
 
+test "with no places, every name is in the batch, so there are no duplicates" {
+  expect duplicates(list_a(), []).is_empty()
+}
+
 test "a prefix of a name isn't a duplicate of it" {
   names: List<List<u8>> = [[0xFF], [0xFF, 0xFF], [0xFE, 0xFF], [0xFF, 0], [0xFE]]
   places = prefixsort.sort_by(names, name => name[..])
   expect duplicates_by(names, places, name => name[..]).is_empty()
+}
+
+test "a capital or a trailing space makes a different name" {
+  names = ["ethanol", "Ethanol", "ethanol ", "ethanol"]
+  places = prefixsort.sort(names)
+  expect places == places_of([(1, 0), (0, 0), (3, 7), (2, 7)])
+  expect bounds(duplicates(names, places)) == [(1, 3)]
 }
 
 test "no text is compared, so other names of the same sizes give the same ranges" {

@@ -22,6 +22,18 @@ test "nothing is found in an empty list" {
   expect numbers(find_prefix([], [], each("", "eth"))) == (0, 0, 0)
 }
 
+test "with no places, every name is in the batch, so none is found" {
+  expect numbers(find(list_a(), [], "ethanol")) == (0, 0, 0)
+}
+
+test "a match can end inside a character" {
+  names = ["β-pinene", "α-pinene", "pinene"]
+  places = prefixsort.sort(names)
+  expect places == places_of([(2, 0), (1, 0), (0, 1)])
+  expect numbers(find(names, places, "γ-pinene")) == (3, 3, 1)
+  expect numbers(find_prefix(names, places, [0xCE])) == (1, 3, 1)
+}
+
 test "a prefix gives the names that begin with it" {
   (names, places) = (each(list_a(), list_b()), places_of_a())
   expect numbers(find_prefix(names, places, "eth")) == (1, 5, 3)
