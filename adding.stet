@@ -8,10 +8,9 @@ import parallel
 import ./checking
 import ./lists
 import ./order { names_of, precedes, shared_size }
-import ./passes { is_sorted }
 import ./prefixsort { Place, Refusal, sort_by }
 import ./search { Gap, is_gap }
-import ./sorted { has_each_once, is_chain }
+import ./sorted { has_each_once, is_chain, is_sorted }
 
 // A batch that's more than one part in this many of the whole list is sorted afresh with the rest.
 // Inserting takes several more words for each new name, and this keeps those within the sort's

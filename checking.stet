@@ -3,42 +3,13 @@
 import bitset { BitSet }
 import parallel
 import ./keys { first_difference, key_at }
-import ./order { names_of, precedes, shared_size }
+import ./order { names_of }
 import ./prefixsort { Place, Refusal }
-import ./sorted { has_each_once }
+import ./sorted { has_each_once, is_first_wrong, is_right_at }
 
 // Nearly every name that the check reads is a cache miss, so the cores share the places in
 // stretches of this size.
 const stretch_size = 4096
-
-// Whether a position's index is a name's, its name follows the one before, and its length is exact.
-pub spec fn is_right_at(names: [[u8]], places: [Place], at: Int) -> Bool {
-  0 <= at < places.size
-    and places[at].index < names.size
-    and if at == 0 {
-      places[at].shared == 0
-    } else {
-      precedes(names, places[at - 1].index, places[at].index)
-        and places[at].shared == shared_size(names[places[at - 1].index], names[places[at].index])
-    }
-}
-
-// Whether `found` is the first wrong position from `start` up to `end`, or none if there isn't one.
-pub spec fn is_first_wrong(
-  names: [[u8]],
-  places: [Place],
-  start: Int,
-  end: Int,
-  found: Size?,
-) -> Bool {
-  if found is some(wrong) {
-    start <= wrong < end
-      and not is_right_at(names, places, wrong)
-      and every at in start..wrong { is_right_at(names, places, at) }
-  } else {
-    every at in start..end { is_right_at(names, places, at) }
-  }
-}
 
 // Returns the items that the places cover, which leaves out the batch.
 pub fn covered<T: Any>(items: [T], places: [Place]) -> [T] fails Refusal {

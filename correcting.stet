@@ -6,10 +6,9 @@ part proofs/correcting
 import ./checking
 import ./lists
 import ./order { names_of, shared_size }
-import ./passes { is_sorted }
 import ./prefixsort { Place, Refusal }
 import ./search { Gap, is_gap }
-import ./sorted { has_each_once, is_chain }
+import ./sorted { has_each_once, is_chain, is_sorted }
 
 // `items` are just those that the places cover.
 pub fn correct<T: Any>(

@@ -19,6 +19,7 @@ import ./lists
 import ./order { names_of, precedes, shared_size }
 import ./prefixsort { Place }
 import ./runs { Entry, are_apart, are_marks, index_before, is_run }
+import ./sorted { is_right_at, is_sorted }
 
 // The lanes are full at a multiple of 1,024. An odd multiple keeps their parts of a list from
 // competing for the same places in the processor's cache.

@@ -7,13 +7,13 @@
 pub module
 
 import ./adding
-import ./checking { is_first_wrong }
+import ./checking
 import ./correcting { differ_only_at, other_indexes }
 import ./order { names_of }
-import ./passes { is_sorted }
+import ./passes
 import ./repeats { are_repeats }
 import ./search { is_best_match }
-import ./sorted { has_each_once }
+import ./sorted { has_each_once, is_first_wrong, is_sorted }
 
 // One place in the sorted order. `index` is the name's position in the input, and `shared` is the
 // number of leading bytes that it has in common with the name before it, or 0 for the first.

@@ -2,9 +2,8 @@
 // and isn't compiled.
 
 import ./order { precedes }
-import ./passes { is_sorted }
 import ./prefixsort { Found, Place, Range, Refusal }
-import ./sorted
+import ./sorted { is_sorted }
 
 fn bytes_of(name: List<u8>) -> [u8] { name }
 

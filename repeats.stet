@@ -2,9 +2,8 @@
 
 import ./checking { name_at }
 import ./order { names_of }
-import ./passes { is_sorted }
 import ./prefixsort { Place, Range, Refusal }
-import ./sorted { name_in }
+import ./sorted { is_sorted, name_in }
 
 // Whether a range has every copy of one name and nothing else, and there are at least two.
 pub spec fn is_repeat(names: [[u8]], places: [Place], range: Range) -> Bool {

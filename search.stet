@@ -5,9 +5,8 @@ part proofs/search
 import ./checking { name_at }
 import ./keys { first_difference }
 import ./order { names_of, shared_size }
-import ./passes { is_sorted }
 import ./prefixsort { Found, Place, Range, Refusal }
-import ./sorted { is_chain }
+import ./sorted { is_chain, is_sorted }
 
 // Which side of a query's matches to search for, or where among them.
 pub type Edge =

@@ -1,10 +1,47 @@
-// What follows from places being right, for the proofs of the requests that take them. None of this
-// is compiled.
+// What the claims mean by right places, and what follows from that. None of this is compiled, and
+// it calls none of the code that it judges.
 
-import ./checking { is_right_at }
-import ./order { precedes }
-import ./passes { is_sorted }
+import ./order { precedes, shared_size }
 import ./prefixsort { Place }
+
+// Whether the places are right, which is to say just what sorting these names gives.
+pub spec fn is_sorted(names: [[u8]], places: [Place]) -> Bool {
+  places.size == names.size and is_chain(names, places)
+}
+
+// Whether the places are right, though some names may be missing.
+pub spec fn is_chain(names: [[u8]], places: [Place]) -> Bool {
+  every at in 0..places.size { is_right_at(names, places, at) }
+}
+
+// Whether a position's index is a name's, its name follows the one before, and its length is exact.
+pub spec fn is_right_at(names: [[u8]], places: [Place], at: Int) -> Bool {
+  0 <= at < places.size
+    and places[at].index < names.size
+    and if at == 0 {
+      places[at].shared == 0
+    } else {
+      precedes(names, places[at - 1].index, places[at].index)
+        and places[at].shared == shared_size(names[places[at - 1].index], names[places[at].index])
+    }
+}
+
+// Whether `found` is the first wrong position from `start` up to `end`, or none if there isn't one.
+pub spec fn is_first_wrong(
+  names: [[u8]],
+  places: [Place],
+  start: Int,
+  end: Int,
+  found: Size?,
+) -> Bool {
+  if found is some(wrong) {
+    start <= wrong < end
+      and not is_right_at(names, places, wrong)
+      and every at in start..wrong { is_right_at(names, places, at) }
+  } else {
+    every at in start..end { is_right_at(names, places, at) }
+  }
+}
 
 // The name at a position, or an empty one if wrong places have none there.
 pub spec fn name_in(names: [[u8]], places: [Place], at: Int) -> [u8] {
@@ -16,11 +53,6 @@ pub spec fn has_each_once(places: [Place]) -> Bool {
   every j in 0..places.size {
     places[j].index < places.size and every i in 0..j { places[i].index != places[j].index }
   }
-}
-
-// Whether the places are right, though some names may be missing.
-pub spec fn is_chain(names: [[u8]], places: [Place]) -> Bool {
-  every at in 0..places.size { is_right_at(names, places, at) }
 }
 
 pub proof fn are_ordered(names: [[u8]], places: [Place]) {

@@ -2,23 +2,17 @@
 
 part of passes
 
-pub spec fn is_sorted(names: [[u8]], places: [Place]) -> Bool {
-  is_sorted_but_for(names, places, [])
+// Whether the places are right, apart from the shared lengths at the positions in `left_out`.
+spec fn is_sorted_but_for(names: [[u8]], places: [Place], left_out: [Int]) -> Bool {
+  places.size == names.size
+    and every at in 0..places.size { is_right_but_for(names, places, left_out, at) }
 }
 
-// The same, apart from the shared lengths at some places after the first.
-pub spec fn is_sorted_but_for(names: [[u8]], places: [Place], left_out: [Int]) -> Bool {
-  places.size == names.size and every at in 0..places.size {
-    places[at].index < names.size
-      and if at == 0 {
-        places[at].shared == 0
-      } else {
-        precedes(names, places[at - 1].index, places[at].index)
-          and (left_out.has(at)
-            or places[at].shared
-              == shared_size(names[places[at - 1].index], names[places[at].index]))
-      }
-  }
+spec fn is_right_but_for(names: [[u8]], places: [Place], left_out: [Int], at: Int) -> Bool {
+  is_right_at(names, places, at)
+    or (0 < at < places.size
+      and left_out.has(at)
+      and precedes(names, places[at - 1].index, places[at].index))
 }
 
 // Whether a stretch of the places has names of this bucket, sorted as if they were all there is.
@@ -32,12 +26,7 @@ spec fn is_bucket(
 ) -> Bool {
   0 <= start <= end <= places.size and every at in start..end {
     is_in_bucket(names, splitters, bucket, places[at].index)
-      and if at == start {
-        places[at].shared == 0
-      } else {
-        precedes(names, places[at - 1].index, places[at].index)
-          and places[at].shared == shared_size(names[places[at - 1].index], names[places[at].index])
-      }
+      and if at == start { places[at].shared == 0 } else { is_right_at(names, places, at) }
   }
 }
 
@@ -68,17 +57,7 @@ proof fn buckets_are_joined(names: [[u8]], splitters: [Entry], bounds: [Int], pl
 
   claim is_sorted_but_for(names, places, bounds)
 
-  prove every at in 0..places.size {
-    places[at].index < names.size
-      and if at == 0 {
-        places[at].shared == 0
-      } else {
-        precedes(names, places[at - 1].index, places[at].index)
-          and (bounds.has(at)
-            or places[at].shared
-              == shared_size(names[places[at - 1].index], names[places[at].index]))
-      }
-  } by {
+  prove every at in 0..places.size { is_right_but_for(names, places, bounds, at) } by {
     bucket = bucket_at(bounds, at)
     if at > 0 and at == bounds[bucket] {
       before = bucket_at(bounds, at - 1)
