@@ -9,14 +9,8 @@ import ./groups
 import ./keys { Key, first_difference, key_at }
 import ./lists
 import ./order { key_after, names_of, precedes }
-import ./passes { batch_count }
 import ./runs { Entry, are_marks, is_rank, is_run }
-
-// A size that `block_size_for` can give, for any list that memory could hold.
-pub type BlockSize = Int where 0 < it <= 1 << 30
-
-// With fewer blocks and buckets than this, the table of cuts fits in a List.
-pub const most_blocks = 1 << 24
+import ./sizes { BlockSize, batch_count, most_blocks }
 
 // An entry in 32 bits: its key, and below that its index in its block. With blocks of the usual
 // size, that leaves room for about 500 shared bytes. A key that doesn't fit is stored as all ones.

@@ -11,7 +11,7 @@ part proofs/passes
 
 import parallel
 import random
-import ./blocks { BlockSize, Blocks, Piece, are_picks, is_in_bucket }
+import ./blocks { Blocks, Piece, are_picks, is_in_bucket }
 import ./cache { Cache }
 import ./groups
 import ./keys { first_difference, key_at, shared_length }
@@ -19,18 +19,10 @@ import ./lists
 import ./order { names_of, precedes, shared_size }
 import ./prefixsort { Place }
 import ./runs { Entry, are_apart, are_marks, index_before, is_run }
+import ./sizes {
+  BlockSize, batch_count, blocks_per_bucket, count_buckets, most_blocks, most_in_bucket,
+}
 import ./sorted { is_right_at, is_sorted }
-
-// The lanes are full at a multiple of 1,024. An odd multiple keeps their parts of a list from
-// competing for the same places in the processor's cache.
-const usual_block_size = 7 * 1024
-
-// A bucket can have more names than a block, since it caches less of each. Sizes from half to twice
-// these took up to a tenth longer, on names of a hundred bytes.
-const blocks_per_bucket = 3
-
-// A pass is shared among the cores in at most this many batches, which each reuse one Cache.
-pub const batch_count = 128
 
 // A bucket has at most this many long pieces, so each holds at least that share of it.
 const most_long_pieces = 32
@@ -42,29 +34,18 @@ const items_ahead = 32
 // With this many samples for each, few buckets come out over twice their usual size.
 const samples_per_bucket = 16
 
-// A bucket is merged on one core, with over ten words for each of its names. So if one comes out at
-// more than two and a half times the usual size, the splitters are chosen again.
-fn most_in_bucket(block_size: BlockSize) -> Size { blocks_per_bucket * block_size * 5 / 2 }
-
-// They then come from one name in this many of the sorted blocks. Each piece has fewer than this
-// many names that its samples don't stand for. `block_size_for` allows few enough blocks for those
-// to fit in the room that `most_in_bucket` leaves, whatever the input is.
+// If a bucket is still crowded, the second sample is one name in this many of the sorted blocks.
+// Each piece has fewer than this many names that its samples don't stand for. `block_size_for`
+// allows few enough blocks for those to fit in the room that `most_in_bucket` leaves, whatever the
+// input is.
 const sample_stride = 16
-
-// The table of cuts has four bytes for each pair of a block and a bucket. Blocks grow for very long
-// lists, to keep that to a third of a byte for each name.
-pub fn block_size_for(count: Size) -> BlockSize {
-  claim if count <= 1 << 48 { count.ceil_div(result) < blocks.most_blocks }
-
-  max(usual_block_size, 2 * count.isqrt())
-}
 
 internal fn sort<T: Any>(
   items: [T],
   name_of: pure fn(T) -> [u8],
   block_size: BlockSize,
 ) -> List<Place> {
-  proved require items.size.ceil_div(block_size) < blocks.most_blocks
+  proved require items.size.ceil_div(block_size) < most_blocks
   claim is_sorted(names_of(items, name_of), result)
 
   if items.size <= blocks_per_bucket * block_size {
@@ -87,7 +68,7 @@ fn sort_blocks<T: Any>(
   block_size: BlockSize,
 ) -> (List<Entry>, Blocks) {
   require items.size > 0
-  proved require items.size.ceil_div(block_size) < blocks.most_blocks
+  proved require items.size.ceil_div(block_size) < most_blocks
   claim are_marks(names_of(items, name_of), result.0)
     and result.1.is_cut(names_of(items, name_of), result.0)
 
@@ -98,12 +79,6 @@ fn sort_blocks<T: Any>(
 
   better = choose_splitters(items, name_of, sorted.sample(sample_stride), bucket_count)
   (better, blocks.sort(items, name_of, block_size, better))
-}
-
-fn count_buckets(count: Size, block_size: BlockSize) -> Size {
-  claim result <= count.ceil_div(block_size) and (result > 0) == (count > 0)
-
-  count.ceil_div(blocks_per_bucket * block_size)
 }
 
 fn sort_group(names: [[u8]]) -> List<Entry> {

@@ -1,5 +1,6 @@
 import ./helpers { pairs, relatives }
 import ./plain
+import ./sizes { block_size_for }
 
 // Small blocks give a short list the many pieces and buckets of a long one.
 type SmallSize = Int where 1 <= it <= 40
@@ -98,12 +99,6 @@ test "the second sample leaves no bucket crowded, however long the list is" {
   size = block_size_for(count)
   uncounted = (count.ceil_div(size) + 2) * sample_stride
   expect blocks_per_bucket * size + uncounted <= most_in_bucket(size)
-}
-
-test "the table of cuts stays small, however long the list is" {
-  count = each(20_000, 10_000_000, 70_000_000, 1 << 32, 1 << 48)
-  rows = count.ceil_div(block_size_for(count))
-  expect rows * (rows + 1) <= count / 3
 }
 
 test "a sorted list with new names at its end agrees with the plain sort" (

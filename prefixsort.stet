@@ -13,6 +13,7 @@ import ./order { names_of }
 import ./passes
 import ./repeats { are_repeats }
 import ./search { is_best_match }
+import ./sizes
 import ./sorted { has_each_once, is_first_wrong, is_sorted }
 
 // One place in the sorted order. `index` is the name's position in the input, and `shared` is the
@@ -80,7 +81,7 @@ pub fn sort_by<T: Any>(items: [T], name_of: pure fn(T) -> [u8]) -> List<Place> {
     (a.less(b) or (a == b and before < after)) and result[at].shared == a.common_prefix(b).size
   }
 
-  passes.sort(items, name_of, passes.block_size_for(items.size))
+  passes.sort(items, name_of, sizes.block_size_for(items.size))
 }
 
 // Adds the batch, and returns the places that sorting the whole list would.

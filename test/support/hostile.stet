@@ -2,6 +2,7 @@
 
 import random
 import ../../passes
+import ../../sizes { block_size_for }
 
 // Each name begins with its family's number. The names that a sort samples are just those numbers,
 // so each family is a bucket.
@@ -18,7 +19,7 @@ const most_turns = 40
 
 // Returns each name on a line of its own. They defeat the sample of a sort of each of these sizes.
 pub fn lines(recipe: Recipe, sizes: [Size]) -> Text {
-  sample = sizes.flat_map(size => passes.first_sample(size, passes.block_size_for(size)))
+  sample = sizes.flat_map(size => passes.first_sample(size, block_size_for(size)))
   var picks = sample.sorted()
   picks.dedup()
 
