@@ -34,7 +34,15 @@ pub fn sort(names: [[u8]], edit cache: Cache) -> List<Entry> {
   run_if_sorted(names) else sort_after(names, skip_for(names), edit cache)
 }
 
-// The same, for names that are known to begin with the same `skip` bytes.
+// The same, for a group that has no other to share a cache with.
+pub fn sort_with_new_cache(names: [[u8]]) -> List<Entry> {
+  claim result.size == names.size and is_run(names, result)
+
+  var cache = Cache.new()
+  sort(names, edit cache)
+}
+
+// Like `sort`, for names that are known to begin with the same `skip` bytes.
 internal fn sort_after(names: [[u8]], skip: Size, edit cache: Cache) -> List<Entry> {
   proved require share_a_stem(names, skip)
   claim result.size == names.size and is_run(names, result)

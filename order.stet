@@ -31,6 +31,12 @@ pub spec fn names_of<T: Any>(items: [T], name_of: pure fn(T) -> [u8]) -> [[u8]] 
   items.map(item => name_of(item))
 }
 
+// Whether `found` has the name at each of these indexes.
+pub spec fn are_names_at(names: [[u8]], indexes: [Size], found: [[u8]]) -> Bool {
+  found.size == indexes.size
+    and every at in 0..indexes.size { indexes[at] < names.size and found[at] == names[indexes[at]] }
+}
+
 // The stable order, of the names at two indexes.
 pub spec fn precedes(names: [[u8]], i: Int, j: Int) -> Bool {
   0 <= i < names.size

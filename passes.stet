@@ -10,15 +10,15 @@
 part proofs/passes
 
 import parallel
-import random
-import ./blocks { Blocks, Piece, are_picks, is_in_bucket }
+import ./blocks { Blocks, Piece, is_in_bucket }
 import ./cache { Cache }
 import ./groups
-import ./keys { first_difference, key_at, shared_length }
+import ./keys { first_difference, shared_length }
 import ./lists
-import ./order { names_of, precedes, shared_size }
+import ./order { are_names_at, names_of, precedes, shared_size }
 import ./prefixsort { Place }
 import ./runs { Entry, are_apart, are_marks, index_before, is_run }
+import ./sampling { choose_splitters, first_sample, sample_stride }
 import ./sizes {
   BlockSize, batch_count, blocks_per_bucket, count_buckets, most_blocks, most_in_bucket,
 }
@@ -31,15 +31,6 @@ const most_long_pieces = 32
 const pieces_ahead = 8
 const items_ahead = 32
 
-// With this many samples for each, few buckets come out over twice their usual size.
-const samples_per_bucket = 16
-
-// If a bucket is still crowded, the second sample is one name in this many of the sorted blocks.
-// Each piece has fewer than this many names that its samples don't stand for. `block_size_for`
-// allows few enough blocks for those to fit in the room that `most_in_bucket` leaves, whatever the
-// input is.
-const sample_stride = 16
-
 internal fn sort<T: Any>(
   items: [T],
   name_of: pure fn(T) -> [u8],
@@ -50,7 +41,7 @@ internal fn sort<T: Any>(
 
   if items.size <= blocks_per_bucket * block_size {
     names = items.map(item => name_of(item))
-    return sort_group(names).map(entry => place_of(entry))
+    return groups.sort_with_new_cache(names).map(entry => place_of(entry))
   }
 
   (splitters, sorted) = sort_blocks(items, name_of, block_size)
@@ -79,82 +70,6 @@ fn sort_blocks<T: Any>(
 
   better = choose_splitters(items, name_of, sorted.sample(sample_stride), bucket_count)
   (better, blocks.sort(items, name_of, block_size, better))
-}
-
-fn sort_group(names: [[u8]]) -> List<Entry> {
-  claim result.size == names.size and is_run(names, result)
-
-  var cache = Cache.new()
-  groups.sort(names, edit cache)
-}
-
-// Returns an index from each stretch of the input. It's picked at random, since generated names
-// often repeat in a cycle that a fixed stride could fall in step with.
-pub fn first_sample(count: Size, block_size: BlockSize) -> List<Size> {
-  require count > 0
-  claim are_picks(result, count) and result.size > 0
-
-  sample_count = min(count, count_buckets(count, block_size) * samples_per_bucket)
-  var rng = random.new(0), picks = List<Size>()
-  for k in 0..sample_count {
-    invariant picks.size == k and are_picks(picks, count * k / sample_count)
-
-    picks.push(rng.between(share(count, k, sample_count), share(count, k + 1, sample_count) - 1))
-  }
-
-  picks
-}
-
-// Returns the splitters, as a run, given a sample's indexes in rising order. They only decide how
-// evenly the work is shared, and any others would give the same result. Their indexes spread copies
-// of one name over several buckets.
-fn choose_splitters<T: Any>(
-  items: [T],
-  name_of: pure fn(T) -> [u8],
-  picks: [Size],
-  bucket_count: Size,
-) -> List<Entry> {
-  require picks.size > 0, bucket_count > 0
-  proved require are_picks(picks, items.size)
-  claim result.size == bucket_count - 1 and are_marks(names_of(items, name_of), result)
-
-  var names = lists.reserved<[u8]>(picks.size, item_size: 16)
-  for at, index in picks {
-    invariant are_names_at(names_of(items, name_of), picks[..at], names)
-
-    names.push(name_of(items[index]))
-  }
-
-  sample = sort_group(names)
-  proof runs.run_is_ordered(names, sample)
-
-  indexes = List.filled_by(
-    bucket_count - 1,
-    k => picks[sample[share(picks.size, k + 1, bucket_count)].index],
-  )
-  run_of(items, name_of, indexes)
-}
-
-// Gives keys to items that are already in order.
-fn run_of<T: Any>(items: [T], name_of: pure fn(T) -> [u8], indexes: [Size]) -> List<Entry> {
-  spec names = names_of(items, name_of)
-  proved require every index in indexes { index < items.size }
-  proved require every at in 1..indexes.size { not precedes(names, indexes[at], indexes[at - 1]) }
-  claim result.size == indexes.size and are_marks(names, result)
-
-  List.filled_by(indexes.size, at => {
-    name = name_of(items[indexes[at]])
-    shared = if at == 0 { 0 } else { first_difference(name_of(items[indexes[at - 1]]), name, 0) }
-    Entry { key: key_at(name, shared), index: indexes[at] }
-  })
-}
-
-// Returns how much of `total` is in the first `taken` of `parts` nearly equal parts.
-fn share(total: Size, taken: Size, parts: Size) -> Size {
-  require parts > 0, taken <= parts
-  claim result == total * taken / parts
-
-  Size(i128(total) * taken / parts)
 }
 
 fn merge_buckets<T: Any>(

@@ -1,6 +1,6 @@
 import ./helpers { pairs, relatives }
 import ./plain
-import ./sizes { block_size_for }
+import ./sampling { run_of }
 
 // Small blocks give a short list the many pieces and buckets of a long one.
 type SmallSize = Int where 1 <= it <= 40
@@ -92,13 +92,6 @@ test "related names that defeat the sample agree with the plain sort" (
   var names = relatives(seed, 400)
   defeat_sample(edit names, size, goes_last)
   expect pairs(sort(names, bytes_of, size)) == plain.sort(names)
-}
-
-test "the second sample leaves no bucket crowded, however long the list is" {
-  count = each(21_505, 10_000_000, 12_845_056, 70_000_000, 1 << 32, 1 << 48)
-  size = block_size_for(count)
-  uncounted = (count.ceil_div(size) + 2) * sample_stride
-  expect blocks_per_bucket * size + uncounted <= most_in_bucket(size)
 }
 
 test "a sorted list with new names at its end agrees with the plain sort" (

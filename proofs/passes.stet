@@ -148,11 +148,6 @@ proof fn short_piece_is_gathered(
   claim are_gathered(names, splitters, bucket, end, long, indexes)
 }
 
-spec fn are_names_at(names: [[u8]], indexes: [Size], found: [[u8]]) -> Bool {
-  found.size == indexes.size
-    and every at in 0..indexes.size { indexes[at] < names.size and found[at] == names[indexes[at]] }
-}
-
 // Whether the names at these indexes all begin with the same `skip` bytes.
 spec fn have_a_stem(names: [[u8]], indexes: [Size], skip: Int) -> Bool {
   (every index in indexes { index < names.size }) and every i in indexes {

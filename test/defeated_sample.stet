@@ -2,14 +2,14 @@
 // the others in one bucket. That mustn't take any more memory than other input does.
 
 import ../bench/library
-import ../passes
+import ../sampling
 import ../sizes { block_size_for }
 import ./support/checks
 
 fn main() {
   text = library.lines(:shuffled, 10_000_000)
   var names = text.lines()
-  for index in passes.first_sample(names.size, block_size_for(names.size)) { names[index] = "" }
+  for index in sampling.first_sample(names.size, block_size_for(names.size)) { names[index] = "" }
 
   checks.check("with the sample emptied", names)
 }

@@ -3,7 +3,7 @@
 
 import exec
 import random
-import ../passes
+import ../sampling
 import ../sizes { block_size_for }
 import ./support/checks { Fault }
 
@@ -71,7 +71,7 @@ fn measure(shape: Shape, buckets: Buckets) {
 // family is a bucket.
 fn add_lines(shape: Shape, buckets: Buckets, count: Size, edit text: Text) {
   family_count = if buckets is :single { 1 } else { count.ceil_div(crowded_size) }
-  sample = passes.first_sample(count, block_size_for(count))
+  sample = sampling.first_sample(count, block_size_for(count))
   var rng = random.new(1), sampled = 0
   for index in 0..count {
     if buckets is not :even and sample.get(sampled) == index {

@@ -1,7 +1,7 @@
 // Invents names that are built to take the most memory.
 
 import random
-import ../../passes
+import ../../sampling
 import ../../sizes { block_size_for }
 
 // Each name begins with its family's number. The names that a sort samples are just those numbers,
@@ -19,7 +19,7 @@ const most_turns = 40
 
 // Returns each name on a line of its own. They defeat the sample of a sort of each of these sizes.
 pub fn lines(recipe: Recipe, sizes: [Size]) -> Text {
-  sample = sizes.flat_map(size => passes.first_sample(size, block_size_for(size)))
+  sample = sizes.flat_map(size => sampling.first_sample(size, block_size_for(size)))
   var picks = sample.sorted()
   picks.dedup()
 
