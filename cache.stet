@@ -23,7 +23,7 @@ pub const max_names = 1 << 16
 
 pub const plane_count = reach / line_size + 1
 
-// The most names that are cached at once. Most buckets of the usual size fit (passes.stet).
+// The most names that are cached at once. Most buckets of the usual size fit (sizes.stet).
 pub const capacity = 27 * 1024
 
 // A name is long if it needs over half of the planes. Just one is enough to need them for its whole

@@ -4,6 +4,12 @@ import random
 import ./plain
 import ./prefixsort { Place }
 
+// Small blocks give a short list the many pieces and buckets of a long one.
+pub type SmallSize = Int where 1 <= it <= 40
+
+// The `name_of` for names that are lists of bytes.
+pub fn bytes_of(name: List<u8>) -> [u8] { name[..] }
+
 pub fn pairs(places: [Place]) -> List<(Int, Int)> {
   places.map(place => (place.index, place.shared))
 }

@@ -9,6 +9,7 @@ part proofs/runs
 import ./keys { Key, first_difference, has_ended, key_at, shared_length }
 import ./lists
 import ./order { key_after, names_of, precedes }
+import ./prefixsort { Place }
 
 pub data Entry { key: Key, index: Size }
 
@@ -29,6 +30,10 @@ pub spec fn is_run(names: [[u8]], run: [Entry]) -> Bool {
 
 // The `name_of` for items that are names already.
 pub inline fn itself(name: [u8]) -> [u8] { name }
+
+pub inline fn place_of(entry: Entry) -> Place {
+  Place { index: entry.index, shared: shared_length(entry.key) }
+}
 
 // Returns a single run of all the names.
 pub fn sort(names: [[u8]]) -> List<Entry> {

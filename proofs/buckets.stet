@@ -1,6 +1,6 @@
 // Why the buckets, end to end, are the whole order.
 
-part of passes
+part of buckets
 
 // Whether the places are right, apart from the shared lengths at the positions in `left_out`.
 spec fn is_sorted_but_for(names: [[u8]], places: [Place], left_out: [Int]) -> Bool {
