@@ -129,13 +129,7 @@ fn join_buckets<T: Any>(
   }
 }
 
-// Every name between two splitters begins with the bytes that those two share.
-fn skip_in(splitters: [Entry], bucket: Int) -> Size {
-  require bucket >= 0
-
-  if bucket < splitters.size { shared_length(splitters[bucket].key) } else { 0 }
-}
-
+// Sorts the short pieces together, and merges that run with the long ones.
 fn merge_bucket<T: Any>(
   items: [T],
   name_of: pure fn(T) -> [u8],
@@ -152,56 +146,11 @@ fn merge_bucket<T: Any>(
     == sorted.total(bucket + 1, sorted.count) - sorted.total(bucket, sorted.count)
   claim is_bucket(names, splitters, bucket, out, 0, out.size)
 
-  var long_pieces = List<List<Entry>>(), indexes = List<Size>()
-  indexes.reserve(out.size)
-  for block in 0..sorted.count {
-    invariant are_gathered(names, splitters, bucket, sorted.start(block), long_pieces, indexes)
-    invariant long_pieces.sum(run => run.size) + indexes.size
-      == sorted.total(bucket + 1, block) - sorted.total(bucket, block)
-
-    if block + pieces_ahead < sorted.count { sorted.piece(block + pieces_ahead, bucket).prefetch() }
-    piece = sorted.piece(block, bucket)
-    proof sorted.has_piece(names, splitters, block, bucket, piece)
-    if is_long(piece.size(), out.size, sorted.count) {
-      run = piece.run(items, name_of)
-      proof long_piece_is_gathered(
-        names,
-        splitters,
-        bucket,
-        sorted.start(block),
-        sorted.start(block + 1),
-        long_pieces,
-        indexes,
-        piece,
-        run,
-      )
-      long_pieces.push(run)
-    } else {
-      spec before = indexes
-      for at in 0..piece.size() {
-        invariant is_extended(before, piece, at, indexes)
-
-        indexes.push(piece.index(at))
-      }
-
-      proof short_piece_is_gathered(
-        names,
-        splitters,
-        bucket,
-        sorted.start(block),
-        sorted.start(block + 1),
-        long_pieces,
-        before,
-        piece,
-        indexes,
-      )
-    }
-  }
-
+  (long, short) = gather(items, name_of, proof_only(splitters), sorted, bucket, out.size)
   skip = skip_in(splitters, bucket)
-  proof bucket_has_stem(names, splitters, bucket, skip, indexes)
-  rest = sort_short_pieces(items, name_of, indexes, skip, edit cache)
-  var parts = long_pieces
+  proof bucket_has_stem(names, splitters, bucket, skip, short)
+  rest = sort_short_pieces(items, name_of, short, skip, edit cache)
+  var parts = long
   if not rest.is_empty() { parts.push(rest) }
   prove every run in parts {
     every entry in run { is_in_bucket(names, splitters, bucket, entry.index) }
@@ -213,6 +162,69 @@ fn merge_bucket<T: Any>(
 
     out[at] = place_of(entry)
   }
+}
+
+// Takes a bucket's piece from each block. Returns a run for each long piece, and one list of the
+// indexes in all the short ones. `size` is the number of names in the bucket.
+fn gather<T: Any>(
+  items: [T],
+  name_of: pure fn(T) -> [u8],
+  splitters: ProofOnly<[Entry]>,
+  sorted: Blocks,
+  bucket: Int,
+  size: Size,
+) -> (List<List<Entry>>, List<Size>) {
+  spec names = names_of(items, name_of)
+  proved require 0 <= bucket <= splitters.size, sorted.is_cut(names, splitters)
+  claim are_gathered(names, splitters, bucket, sorted.start(sorted.count), result.0, result.1)
+  claim result.0.sum(run => run.size) + result.1.size
+    == sorted.total(bucket + 1, sorted.count) - sorted.total(bucket, sorted.count)
+
+  var long = List<List<Entry>>(), short = List<Size>()
+  short.reserve(size)
+  for block in 0..sorted.count {
+    invariant are_gathered(names, splitters, bucket, sorted.start(block), long, short)
+    invariant long.sum(run => run.size) + short.size
+      == sorted.total(bucket + 1, block) - sorted.total(bucket, block)
+
+    spec (start, end, was) = (sorted.start(block), sorted.start(block + 1), short)
+    if block + pieces_ahead < sorted.count { sorted.piece(block + pieces_ahead, bucket).prefetch() }
+    piece = sorted.piece(block, bucket)
+    proof sorted.has_piece(names, splitters, block, bucket, piece)
+    if is_long(piece.size(), size, sorted.count) {
+      run = piece.run(items, name_of)
+      proof long_piece_is_gathered(names, splitters, bucket, start, end, long, short, piece, run)
+      long.push(run)
+    } else {
+      add_indexes(piece, edit short)
+      proof short_piece_is_gathered(names, splitters, bucket, start, end, long, was, piece, short)
+    }
+  }
+
+  (long, short)
+}
+
+// Input that has some order in it gives a bucket a few pieces that are far longer than a shuffle
+// would. Those seldom tie, so they're merged by their keys, without fetching all their text again.
+fn is_long(piece_size: Size, bucket_size: Size, block_count: Size) -> Bool {
+  piece_size > 0 and piece_size * min(most_long_pieces, block_count / 4) >= bucket_size
+}
+
+inline fn add_indexes(piece: Piece, edit indexes: List<Size>) {
+  claim is_extended(old indexes, piece, piece.size(), indexes)
+
+  for at in 0..piece.size() {
+    invariant is_extended(old indexes, piece, at, indexes)
+
+    indexes.push(piece.index(at))
+  }
+}
+
+// Every name between two splitters begins with the bytes that those two share.
+fn skip_in(splitters: [Entry], bucket: Int) -> Size {
+  require bucket >= 0
+
+  if bucket < splitters.size { shared_length(splitters[bucket].key) } else { 0 }
 }
 
 // The short pieces' names are scattered over the input, so they get their own list, and `indexes`
@@ -251,10 +263,4 @@ fn names_at<T: Any>(items: [T], name_of: pure fn(T) -> [u8], indexes: [Size]) ->
     if indexes.get(at + items_ahead) is some(index) { items.prefetch(index) }
     name_of(items[indexes[at]])
   })
-}
-
-// Input that has some order in it gives a bucket a few pieces that are far longer than a shuffle
-// would. Those seldom tie, so they're merged by their keys, without fetching all their text again.
-fn is_long(piece_size: Size, bucket_size: Size, block_count: Size) -> Bool {
-  piece_size > 0 and piece_size * min(most_long_pieces, block_count / 4) >= bucket_size
 }
