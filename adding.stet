@@ -17,7 +17,10 @@ import ./sorted { has_each_once, is_chain, is_sorted }
 // limit on memory.
 pub const parts_per_batch = 16
 
-// A parallel loop makes a list of its own, so this keeps that one small (lists.stet).
+// A parallel loop returns its answers in a list of its own, which lists.stet doesn't make. For a
+// whole batch, that list could be one that the runtime keeps once it's freed, and those would pile
+// up. So `find_gaps` searches in stretches of this many names, whose lists are small enough to
+// reuse each other's memory.
 const searches_at_once = 32 * 1024
 
 pub fn add<T: Any>(items: [T], name_of: pure fn(T) -> [u8], places: [Place]) -> List<Place>
@@ -82,7 +85,7 @@ fn find_gaps<T: Any>(
     }
   }
 
-  var gaps = lists.reserved<Gap>(batch.size, item_size: 24)
+  var gaps = lists.reserved<Gap>(batch.size)
   while gaps.size < batch.size {
     invariant gaps.size <= batch.size and every gap in gaps { gap.at <= places.size }
     invariant if is_chain(old_names, places) {
@@ -116,7 +119,7 @@ fn weave(places: [Place], batch: [Place], gaps: [Gap]) -> List<Place> fails Refu
     if are_gaps(names, places, batch, gaps) { succeeds and is_sorted(names, result) }
   }
 
-  var out = lists.reserved<Place>(places.size + batch.size, item_size: 16)
+  var out = lists.reserved<Place>(places.size + batch.size)
   var copied: Size = 0, next_shared: Size = 0
   for k, gap in gaps {
     invariant copied == if k == 0 { 0 } else { gaps[k - 1].at }

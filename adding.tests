@@ -53,6 +53,10 @@ test "a batch of any size is inserted as the plain sort would" (seed: u64, count
   expect pairs(insert(names, name => name[..], places)) == plain.standard_sort(names)
 }
 
+test "the gaps of one stretch of searches are a list that's too small to pile up" {
+  expect searches_at_once * Gap.size_in_bytes < lists.least_bytes_returned
+}
+
 type BatchSizes = List<u8> where it.size <= 8
 
 test "adding batches in turn gives what one sort gives" (seed: u64, sizes: BatchSizes) {

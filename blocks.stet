@@ -61,7 +61,7 @@ internal fn sort<T: Any>(
 
   (count, bucket_count) = (items.size.ceil_div(size), splitters.size + 1)
   packing = packing_for(size)
-  var entries = lists.zeros(items.size, u32(0), item_size: 4)
+  var entries = lists.zeros<u32>(items.size)
   var cuts = List.filled(count * (bucket_count + 1), u32(0))
   batch_size = count.ceil_div(batch_count)
   parallel.each_index(count.ceil_div(batch_size), batch => {
@@ -221,7 +221,7 @@ pub fn Blocks.sample(self, stride: Size) -> List<Size> {
   claim result.size > 0 and are_picks(result, @name_count())
 
   count = @entries.size.ceil_div(stride)
-  var picks = lists.reserved<Size>(count, item_size: 8)
+  var picks = lists.reserved<Size>(count)
   for k in 0..count {
     invariant picks.size == k and every pick in picks { pick < @entries.size }
 

@@ -32,7 +32,7 @@ internal fn merge_buckets<T: Any>(
   claim is_sorted(names, result)
 
   bounds = sorted.bucket_bounds()
-  var places = lists.zeros(items.size, Place { index: 0, shared: 0 }, item_size: 16)
+  var places = lists.zeros<Place>(items.size)
 
   batch_size = sorted.bucket_count.ceil_div(batch_count)
   firsts = List.filled_by(batch_count + 1, batch => min(batch * batch_size, sorted.bucket_count))

@@ -64,7 +64,7 @@ fn without(places: [Place], from: Size) -> List<Place> {
   claim is_without(places, from, result)
 
   // This leaves room to put the name back, since growing the list would pass the limit on memory.
-  var others = lists.reserved<Place>(places.size, item_size: 16)
+  var others = lists.reserved<Place>(places.size)
   others.extend(places[..from])
   others.extend(places[from + 1..])
 

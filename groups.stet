@@ -59,7 +59,7 @@ simd fn run_if_sorted(names: [[u8]]) -> List<Entry>? {
   claim if result is some(run) { run.size == names.size and is_run(names, run) }
 
   simd512.enable()
-  var run = lists.reserved<Entry>(names.size, item_size: 16), before: [u8] = []
+  var run = lists.reserved<Entry>(names.size), before: [u8] = []
   for index, name in names {
     invariant run.size == index
       and is_run(names, run)
@@ -125,7 +125,7 @@ fn sort_in_parts(names: [[u8]], skip: Size, edit cache: Cache, part_size: Size) 
   claim result.size == names.size and is_run(names, result)
   decreases (names.size, 2)
 
-  var entries = lists.reserved<Entry>(names.size, item_size: 16), bounds: List<Int> = [0]
+  var entries = lists.reserved<Entry>(names.size), bounds: List<Int> = [0]
   while entries.size < names.size {
     // Each part so far is a run of its own.
     invariant are_runs(names, entries, bounds)

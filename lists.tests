@@ -1,3 +1,8 @@
+import bytes
+import ./prefixsort { Place }
+import ./runs { Entry }
+import ./search { Gap }
+
 test capacity_for {
   // The number of items, and the size of each.
   0, 16          => 0
@@ -8,7 +13,24 @@ test capacity_for {
 }
 
 test "a list has just the items that were asked for, whatever room it gets" {
-  count = each(0, 3, 1 << 17)
-  expect zeros(count, 0, item_size: 8) == List.filled(count, 0)
-  expect reserved<Int>(count, item_size: 8).is_empty()
+  count = each(0, 3, 1 << 17, 1 << 18)
+  expect zeros<u32>(count) == List.filled(count, u32(0))
+  expect zeros<Place>(count) == List.filled(count, Place { index: 0, shared: 0 })
+  expect reserved<Int>(count).is_empty()
+}
+
+// A list's own overhead is under a byte for each of this many items.
+const many = 100_000
+
+fn has_its_size<T: Item + Copy + Owned>(item: T) -> Bool {
+  total = bytes.memory_size(List.filled(many, item)) else panic("a plain item can be measured")
+  total / many == T.size_in_bytes
+}
+
+test "each item is as large as it says" {
+  expect has_its_size(u32(0))
+  expect has_its_size(Size(0))
+  expect has_its_size(Place.zero)
+  expect has_its_size(Entry { key: 0, index: 0 })
+  expect has_its_size(Gap { at: 0, shared_before: 0, shared_after: 0 })
 }

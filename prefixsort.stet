@@ -9,6 +9,7 @@ pub module
 import ./adding
 import ./checking
 import ./correcting { differ_only_at, other_indexes }
+import ./lists
 import ./order { names_of }
 import ./passes
 import ./repeats { are_repeats }
@@ -19,6 +20,11 @@ import ./sorted { has_each_once, is_first_wrong, is_sorted }
 // One place in the sorted order. `index` is the name's position in the input, and `shared` is the
 // number of leading bytes that it has in common with the name before it, or 0 for the first.
 pub data Place { index: Size, shared: Size }
+
+Place is lists.Item, lists.Zeroable {
+  size_in_bytes = 16
+  zero = Place { index: 0, shared: 0 }
+}
 
 // The positions from `start` up to `end`, which is left out.
 pub data Range { start: Size, end: Size }

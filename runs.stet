@@ -13,6 +13,8 @@ import ./prefixsort { Place }
 
 pub data Entry { key: Key, index: Size }
 
+Entry is lists.Item { size_in_bytes = 16 }
+
 // Whether an entry may come right after the name at index `before`, or begin a run if that's -1.
 pub spec fn follows(names: [[u8]], before: Int, entry: Entry) -> Bool {
   entry.index < names.size
@@ -50,7 +52,7 @@ internal fn merge_all(names: [[u8]], take entries: List<Entry>, bounds: [Int]) -
   proved require are_runs(names, entries, bounds)
   claim result.size == (old entries).size and is_run(names, result)
 
-  var merged = entries, spare = lists.reserved<Entry>(merged.size, item_size: 16)
+  var merged = entries, spare = lists.reserved<Entry>(merged.size)
   spare.extend(merged)
   merge_halves(names, bounds, edit spare, edit merged)
   merged

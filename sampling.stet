@@ -48,7 +48,7 @@ internal fn choose_splitters<T: Any>(
   proved require are_picks(picks, items.size)
   claim result.size == bucket_count - 1 and are_marks(names_of(items, name_of), result)
 
-  var names = lists.reserved<[u8]>(picks.size, item_size: 16)
+  var names = lists.reserved<[u8]>(picks.size)
   for at, index in picks {
     invariant are_names_at(names_of(items, name_of), picks[..at], names)
 

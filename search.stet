@@ -4,6 +4,7 @@ part proofs/search
 
 import ./checking { name_at }
 import ./keys { first_difference }
+import ./lists
 import ./order { names_of, shared_size }
 import ./prefixsort { Found, Place, Range, Refusal }
 import ./sorted { is_chain, is_sorted }
@@ -18,6 +19,8 @@ pub type Edge =
 // The gap just before position `at`, and how many bytes a query shares with the name on each side
 // of it. That's 0 where there's no name.
 pub data Gap { at: Size, shared_before: Size, shared_after: Size }
+
+Gap is lists.Item { size_in_bytes = 24 }
 
 // Whether the name with this index lies before this edge of the query's matches.
 pub spec fn goes_before(edge: Edge, index: Int, name: [u8], query: [u8]) -> Bool {
