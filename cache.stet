@@ -5,7 +5,7 @@
 // byte. So a name that's longer than `reach`, or has a zero of its own, is only seen up to there.
 //
 // Every name's first line is in one plane, its second line in the next plane, and so on. That keeps
-// the lines that a level of merging uses close together, and a few long names don't spread them
+// the lines that a level of merging uses close together, and a few wide names don't spread them
 // out.
 
 part proofs/cache
@@ -17,24 +17,38 @@ import cpu/simd512
 pub const line_size = 64
 const half_line = line_size / 2
 
-// These two limits come from the fields of a slot (slots.stet).
+// A slot (slots.stet) can hold a shared length up to the first of these, and an index below the
+// second. The cache takes fewer names than that (`room_for`).
 pub const reach = 254
-pub const max_names = 1 << 16
+pub const index_limit = 1 << 16
 
 pub const plane_count = reach / line_size + 1
 
 // The most names that are cached at once. Most buckets of the usual size fit (sizes.stet).
 pub const capacity = 27 * 1024
 
-// A name is long if it needs over half of the planes. Just one is enough to need them for its whole
-// group, so the cache then takes half as many names, in the same memory.
-pub const long_size = plane_count / 2 * line_size
-pub const long_capacity = capacity / 2
+// A name is wide if it has this many bytes to cache, and so needs over half of the planes.
+pub const wide_size = plane_count / 2 * line_size
+
+// Returns how many of these names can be cached at once, without the first `skip` bytes of each.
+// One wide name makes its whole group use the later planes, so half as many fit in the same memory.
+pub fn room_for(names: [[u8]], skip: Size) -> Size {
+  claim has_room(names, skip, result) and (result > 0 or names.is_empty())
+
+  if names.size <= capacity / 2 { return names.size }
+  if names.all(name => name.size - skip < wide_size) { capacity } else { capacity / 2 }
+}
+
+// Whether any `count` of these names fit in a cache.
+pub spec fn has_room(names: [[u8]], skip: Int, count: Int) -> Bool {
+  count <= capacity / 2
+    or (count <= capacity and every name in names { name.size - skip < wide_size })
+}
 
 // How many names ahead their text is prefetched.
 const lookahead = 24
 
-type PlaneSize = u32 where it <= (max_names + 1) * line_size
+type PlaneSize = u32 where it <= (index_limit + 1) * line_size
 
 pub type Cache {
   pub readonly plane_size: PlaneSize = 0,
@@ -50,21 +64,13 @@ pub fn Cache.new() -> Cache { Cache {} }
 // A cache for many groups in turn. It never has to move, which would hold its memory twice over.
 pub fn Cache.with_full_room() -> Cache {
   var bytes = List<u8>()
-  bytes.reserve(plane_count * (long_capacity + 1) * line_size)
+  bytes.reserve(plane_count * (capacity / 2 + 1) * line_size)
   Cache { bytes }
-}
-
-// Returns how many of these names can be cached at once, without the first `skip` bytes of each.
-pub fn room_for(names: [[u8]], skip: Size) -> Size {
-  claim has_room(names, skip, result) and (result > 0 or names.is_empty())
-
-  if names.size <= long_capacity { return names.size }
-  if names.all(name => name.size - skip < long_size) { capacity } else { long_capacity }
 }
 
 // Returns where a name's line begins in `bytes`. A plane's first line is spare.
 pub inline fn Cache.line(self, plane: u32, index: u32) -> u32 {
-  require plane < plane_count, index < max_names
+  require plane < plane_count, index < index_limit
 
   plane * @plane_size + (index + 1) * line_size
 }
@@ -81,7 +87,7 @@ internal simd fn Cache.load(edit self, names: [[u8]], skip: Size) {
   var longest = skip
   for at, name in names {
     invariant longest >= skip and every i in 0..at { names[i].size <= longest }
-    invariant names.size <= long_capacity or longest - skip < long_size
+    invariant names.size <= capacity / 2 or longest - skip < wide_size
 
     longest = max(longest, name.size)
   }

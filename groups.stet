@@ -4,7 +4,7 @@ part proofs/groups
 
 import masks
 import cpu/simd512
-import ./cache { Cache, form_of, forms_of, capacity, has_room, room_for }
+import ./cache { Cache, form_of, forms_of, has_room, room_for }
 import ./keys { key_at, key_of, shared_length }
 import ./lanes
 import ./level { is_linked }
@@ -120,7 +120,7 @@ inline fn shared_prefix(a: [u8], b: [u8]) -> Size {
 }
 
 fn sort_in_parts(names: [[u8]], skip: Size, edit cache: Cache, part_size: Size) -> List<Entry> {
-  require 0 < part_size <= capacity
+  require part_size > 0
   proved require share_a_stem(names, skip), has_room(names, skip, part_size)
   claim result.size == names.size and is_run(names, result)
   decreases (names.size, 2)
@@ -142,7 +142,7 @@ fn sort_in_parts(names: [[u8]], skip: Size, edit cache: Cache, part_size: Size) 
 }
 
 fn sort_in_lanes(names: [[u8]], skip: Size, edit cache: Cache) -> List<Entry> {
-  require 0 < names.size <= capacity
+  require names.size > 0
   proved require share_a_stem(names, skip), has_room(names, skip, names.size)
   claim result.size == names.size and is_run(names, result)
   decreases (names.size, 1)

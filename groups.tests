@@ -1,4 +1,4 @@
-import ./cache { long_capacity, long_size, max_names, reach }
+import ./cache { capacity, index_limit, reach, wide_size }
 import ./helpers { relatives }
 import ./plain
 
@@ -78,22 +78,23 @@ test "names with several stems that are longer than the reach agree with the pla
 // The names are short and come in long rising runs, so that this many are quick to sort.
 test "groups that just fill the cache or a slot's index, or just don't, agree with the standard sort" {
   set_time_limit(120s)
-  count = each(capacity, capacity + 1, max_names, max_names + 1)
+  count = each(capacity, capacity + 1, index_limit, index_limit + 1)
   names = List.filled_by(count, at => u16(at % 30_000 + 0x101).be_bytes().map(byte => max(byte, 1)))
   var cache = Cache.new()
   expect pairs(names, sort_after(borrowed(names), 0, edit cache)) == plain.standard_sort(names)
 }
 
-test "one long name halves the names that are cached at once, and changes no answer" {
+test "one wide name halves the names that are cached at once, and changes no answer" {
   set_time_limit(120s)
-  (count, size) = (each(long_capacity, long_capacity + 1), each(long_size - 1, long_size, reach))
+  half = capacity / 2
+  (count, size) = (each(half, half + 1), each(wide_size - 1, wide_size, reach))
   var names = List.filled_by(count, at => u16(at + 0x101).be_bytes().map(byte => max(byte, 1)))
   names[9] = List.filled(size, u8('C'))
   var cache = Cache.new()
   expect pairs(names, sort_after(borrowed(names), 0, edit cache)) == plain.standard_sort(names)
 
   // The cache still has the last part.
-  last_part = if count > long_capacity and size >= long_size { 1 } else { count }
+  last_part = if count > half and size >= wide_size { 1 } else { count }
   expect cache.plane_size == (last_part + 1) * 64
 }
 

@@ -2,12 +2,6 @@
 
 part of cache
 
-// Whether any `count` of these names fit in a cache.
-pub spec fn has_room(names: [[u8]], skip: Int, count: Int) -> Bool {
-  count <= long_capacity
-    or (count <= capacity and every name in names { name.size - skip < long_size })
-}
-
 // The size of a name's cached form.
 pub spec fn form_size(name: [u8], skip: Int) -> Int {
   opaque
@@ -38,7 +32,7 @@ pub spec fn is_form(form: [u8]) -> Bool {
 }
 
 pub spec fn are_forms(forms: [[u8]]) -> Bool {
-  forms.size <= max_names and every form in forms { is_form(form) }
+  forms.size <= index_limit and every form in forms { is_form(form) }
 }
 
 // A form's byte, or the zero that ends it.

@@ -17,7 +17,7 @@ spec fn are_found(forms: [[u8]], out: [Slot], bounds: [u32], count: Int) -> Bool
 }
 
 proof fn found_runs(forms: [[u8]], out: [Slot], bounds: [u32]) {
-  require 0 < forms.size <= cache.max_names, are_found(forms, out, bounds, forms.size)
+  require 0 < forms.size <= cache.index_limit, are_found(forms, out, bounds, forms.size)
 
   spec all = bounds + [u32(forms.size)]
   claim are_runs(forms, out, all)
