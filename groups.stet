@@ -16,7 +16,8 @@ import ./slots { Slot, byte_in, index_in, top_in }
 // Fewer names than this are sorted sooner by one merge at a time.
 const least_for_lanes = 400
 
-// Each turn in the lanes keeps its lists through all the later ones, so this sets their memory.
+// The most lookalikes that get another turn in the lanes. Each turn keeps its lists through all the
+// later ones, so this sets their memory.
 const most_for_another_turn = 7 * 1024
 
 // Names are compared this many bytes at a time, and their text is prefetched this many names ahead.
@@ -26,7 +27,7 @@ const lookahead = 24
 // Returns a single run of the names. The cache is only scratch space.
 pub fn sort(names: [[u8]], edit cache: Cache) -> List<Entry> {
   claim result.size == names.size and is_run(names, result)
-  decreases (names.size, 4)
+  decreases (names.size, 5)
 
   if names.size < least_for_lanes { return runs.sort(names) }
 
@@ -46,7 +47,7 @@ pub fn sort_with_new_cache(names: [[u8]]) -> List<Entry> {
 internal fn sort_after(names: [[u8]], skip: Size, edit cache: Cache) -> List<Entry> {
   proved require share_a_stem(names, skip)
   claim result.size == names.size and is_run(names, result)
-  decreases (names.size, 3)
+  decreases (names.size, 4)
 
   if names.size < least_for_lanes { return runs.sort(names) }
   part_size = room_for(names, skip)
@@ -123,7 +124,7 @@ fn sort_in_parts(names: [[u8]], skip: Size, edit cache: Cache, part_size: Size) 
   require part_size > 0
   proved require share_a_stem(names, skip), has_room(names, skip, part_size)
   claim result.size == names.size and is_run(names, result)
-  decreases (names.size, 2)
+  decreases (names.size, 3)
 
   var entries = lists.reserved<Entry>(names.size), bounds: List<Int> = [0]
   while entries.size < names.size {
@@ -145,15 +146,42 @@ fn sort_in_lanes(names: [[u8]], skip: Size, edit cache: Cache) -> List<Entry> {
   require names.size > 0
   proved require share_a_stem(names, skip), has_room(names, skip, names.size)
   claim result.size == names.size and is_run(names, result)
-  decreases (names.size, 1)
+  decreases (names.size, 2)
 
   cache.load(names, skip)
   sorted = lanes.sort(cache, names.size)
   proof cache.has_forms()
   prove is_sorted_by_form(names, skip, sorted)
   var run = sorted.map(slot => entry_of(slot, skip))
+  finish_all_lookalikes(names, proof_only(skip), sorted, edit run, edit cache)
+  run[0].key = key_at(names[run[0].index], 0)
+  run
+}
 
-  // Names with equal cached forms are now together, and each but the first seems to have ended.
+inline fn entry_of(slot: Slot, skip: Size) -> Entry {
+  claim result.index == index_in(slot)
+    and (slot >= slots.run_start or result.key == key_in(slot, skip))
+
+  byte = slots.byte_of(slot)
+  key = key_of(skip + slots.shared_of(slot), if byte == 0 { none } else { byte })
+  Entry { key, index: slots.index_of(slot) }
+}
+
+// Lookalikes are names whose cached forms are equal. The lanes leave them together in `sorted`, and
+// each but the first seems to have ended. This finds each such stretch, and finishes it in `run`.
+fn finish_all_lookalikes(
+  names: [[u8]],
+  skip: ProofOnly<Size>,
+  sorted: [Slot],
+  edit run: [Entry],
+  edit cache: Cache,
+) {
+  require run.size == sorted.size > 0
+  proved require is_sorted_by_form(names, skip, sorted), is_finished_to(names, skip, sorted, run, 1)
+  claim run[0].index < names.size
+  claim every at in 1..run.size { follows(names, run[at - 1].index, run[at]) }
+  decreases (names.size, 1)
+
   var end = 1
   while sorted[end..].find_where(slot => slots.byte_of(slot) == 0) is some(gap) {
     invariant 1 <= end <= sorted.size
@@ -185,22 +213,11 @@ fn sort_in_lanes(names: [[u8]], skip: Size, edit cache: Cache) -> List<Entry> {
   }
 
   proof all_are_finished(names, skip, sorted, run, end)
-  run[0].key = key_at(names[run[0].index], 0)
-  run
 }
 
-inline fn entry_of(slot: Slot, skip: Size) -> Entry {
-  claim result.index == index_in(slot)
-    and (slot >= slots.run_start or result.key == key_in(slot, skip))
-
-  byte = slots.byte_of(slot)
-  key = key_of(skip + slots.shared_of(slot), if byte == 0 { none } else { byte })
-  Entry { key, index: slots.index_of(slot) }
-}
-
-// Takes names whose cached forms are equal. Usually the names are too, but any that go on past the
-// cache's reach, or past a zero byte, still have to be sorted by their text. They all part from
-// the names around them earlier than that, so the first key and the next name's key stay right.
+// Lookalikes are usually equal, but any that go on past the cache's reach, or past a zero byte,
+// still have to be sorted by their text. They all part from the names around them earlier than
+// that, so the first key and the next name's key stay right.
 fn finish_lookalikes(names: [[u8]], edit run: [Entry], edit cache: Cache) {
   require run.size >= 2
   proved require are_lookalikes(names, run)
@@ -218,7 +235,8 @@ fn finish_lookalikes(names: [[u8]], edit run: [Entry], edit cache: Cache) {
 
   rests = run.map(entry => names[entry.index][seen..])
 
-  // The lanes get another turn only if this one set a good part of the names aside.
+  // The lanes get another turn only if this one set at least a quarter of the names aside, and the
+  // rest are few enough for the limit on memory. Otherwise the plain merge sorts them.
   has_turn = 4 * run.size <= 3 * names.size and run.size <= most_for_another_turn
   sorted = if has_turn { sort(rests, edit cache) } else { runs.sort(rests) }
 
