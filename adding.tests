@@ -1,6 +1,6 @@
 import ./helpers {
-  Reader, Reads, damaged, even_numbers, has_each_index, list_a, list_b, noted, number_in, pairs,
-  places_of, places_of_a, places_of_ethanol, places_of_numbers, relatives,
+  Reader, Reads, bytes_of, damaged, even_numbers, has_each_index, list_a, list_b, noted, number_in,
+  pairs, places_of, places_of_a, places_of_ethanol, places_of_numbers, relatives, short_lists,
 }
 import ./plain
 
@@ -37,12 +37,10 @@ test "a refusal says why" {
 }
 
 test "every split of every list of four short names is inserted as the plain sort would" {
-  choices: List<List<u8>> = [[], [0], [255], [0, 0], [0, 255], [0, 0, 0]]
-  for number in 0..choices.size.pow(4) {
-    names = List.filled_by(4, at => choices[number / choices.size.pow(at) % choices.size])
+  for names in short_lists(4) {
     for count in 0..=4 {
       places = places_of(plain.sort(names[..count]))
-      expect pairs(insert(names, name => name[..], places)) == plain.sort(names)
+      expect pairs(insert(names, bytes_of, places)) == plain.sort(names)
     }
   }
 }
@@ -50,7 +48,7 @@ test "every split of every list of four short names is inserted as the plain sor
 test "a batch of any size is inserted as the plain sort would" (seed: u64, count: u8, more: u8) {
   names = relatives(seed, Int(count) + more)
   places = places_of(plain.sort(names[..count]))
-  expect pairs(insert(names, name => name[..], places)) == plain.standard_sort(names)
+  expect pairs(insert(names, bytes_of, places)) == plain.standard_sort(names)
 }
 
 test "the gaps of one stretch of searches are a list that's too small to pile up" {
@@ -64,7 +62,7 @@ test "adding batches in turn gives what one sort gives" (seed: u64, sizes: Batch
   var places = List<Place>()
   for size in sizes {
     so_far = names[..places.size + size]
-    places = prefixsort.add_by(so_far, places, name => name[..])
+    places = prefixsort.add_by(so_far, places, bytes_of)
     expect pairs(places) == plain.standard_sort(so_far)
   }
 }
@@ -73,7 +71,7 @@ test "with damaged places, adding refuses or keeps each name once" (seed: u64, c
   for more in [0, count / 16, count] {
     names = relatives(seed, Int(count) + more)
     places = damaged(seed, places_of(plain.standard_sort(names[..count])))
-    added = prefixsort.add_by(names, places, name => name[..]) catch refusal {
+    added = prefixsort.add_by(names, places, bytes_of) catch refusal {
       expect (refusal is :out_of_order) == has_each_index(places, count)
       continue
     }

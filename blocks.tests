@@ -1,4 +1,4 @@
-import ./helpers { relatives }
+import ./helpers { bytes_of, relatives }
 import ./keys { shared_length }
 import ./plain
 
@@ -25,7 +25,7 @@ type Stride = Int where 1 <= it <= 16
 // This is why no input can defeat the second sample.
 test "a sample never misses a whole stride of a block's order" (seed: u64, stride: Stride) {
   (names, size) = (relatives(seed, 120), 50)
-  picks = sort(names, name => name[..], size, []).sample(stride)
+  picks = sort(names, bytes_of, size, []).sample(stride)
   expect picks.size == names.size.ceil_div(stride)
   for start in 0..names.size by size {
     var missed = 0

@@ -1,7 +1,7 @@
 // Changes a list as README.md's rule says to, and checks that the places stay right.
 
 import random
-import ./helpers { list_a, pairs, places_of_a, relatives }
+import ./helpers { Compound, bytes_of, list_a, name_of, pairs, places_of_a, relatives }
 import ./plain
 import ./prefixsort { Found, Range }
 
@@ -48,14 +48,6 @@ test "a batch that's added after a correction goes where it belongs" {
   expect prefixsort.first_wrong(names, places) is none
 }
 
-test "a name that's corrected into a duplicate is listed with its equals" {
-  var names = list_a()
-  names[1] = "ethanol"
-  places = prefixsort.correct(names, places_of_a(), 1)
-  expect pairs(places) == [(2, 0), (5, 0), (0, 3), (1, 7), (3, 7), (4, 0)]
-  expect prefixsort.duplicates(names, places) == [Range { start: 2, end: 5 }]
-}
-
 test "an edit can leave the places right, or leave just a length wrong" {
   var names = list_a()
   names[4] = "propane"
@@ -66,10 +58,6 @@ test "an edit can leave the places right, or leave just a length wrong" {
   expect pairs(prefixsort.correct(names, places_of_a(), 4))
     == [(2, 0), (5, 0), (1, 3), (0, 5), (3, 7), (4, 3)]
 }
-
-data Compound { name: Text }
-
-fn name_of(compound: Compound) -> [u8] { compound.name.bytes }
 
 test "a catalogue can be kept of records" {
   var shelf: List<Compound> = [Compound { name: "toluene" }, Compound { name: "thymol" }]
@@ -85,8 +73,6 @@ test "a catalogue can be kept of records" {
 }
 
 type Step = append | add | respell | remove | insert | reorder
-
-fn bytes_of(name: List<u8>) -> [u8] { name[..] }
 
 // The list is long enough for a few new names to be inserted, and not sorted afresh.
 test "changes that follow the rule always leave the places that one sort gives" (

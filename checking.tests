@@ -1,5 +1,5 @@
 import ./helpers {
-  damaged, list_a, list_b, pairs, places_of, places_of_a, places_of_ethanol, relatives,
+  bytes_of, damaged, list_a, list_b, pairs, places_of, places_of_a, places_of_ethanol, relatives,
 }
 import ./plain
 
@@ -56,7 +56,7 @@ test "damaged places are wrong where the plain check says, unless they're as bef
   names = relatives(seed, Int(count) + 2)
   right = places_of(plain.sort(names[..count]))
   for places in [right, damaged(seed, right)] {
-    wrong = prefixsort.first_wrong_by(names, places, name => name[..])
+    wrong = prefixsort.first_wrong_by(names, places, bytes_of)
     expect wrong == plain.first_wrong(names, pairs(places))
     expect (wrong is none) == (places == right)
   }

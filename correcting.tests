@@ -1,7 +1,8 @@
 import random
 import ./helpers {
-  Reader, Reads, damaged, even_numbers, has_each_index, list_a, list_b, noted, number_in, pairs,
-  places_of, places_of_a, places_of_ethanol, places_of_numbers, relatives,
+  Reader, Reads, bytes_of, damaged, even_numbers, has_each_index, high_names, list_a, list_b, noted,
+  number_in, pairs, places_of, places_of_a, places_of_ethanol, places_of_numbers, relatives,
+  short_lists, short_names,
 }
 import ./plain
 
@@ -39,10 +40,16 @@ test "reporting a name that hasn't changed changes nothing, even if it's a dupli
   expect prefixsort.correct(list_a(), places_of_a(), each(0..6)) == places_of_a()
 }
 
-test "a name goes before, between or after its new equals, by its index" {
+test "a name goes before or after its new equals, by its index" {
   expect corrected(0, "methane") == [(2, 0), (5, 0), (1, 3), (3, 5), (0, 0), (4, 7)]
-  expect corrected(1, "ethanol") == [(2, 0), (5, 0), (0, 3), (1, 7), (3, 7), (4, 0)]
   expect corrected(4, "ethanol") == [(2, 0), (5, 0), (1, 3), (0, 5), (3, 7), (4, 7)]
+}
+
+test "a name goes between its new equals, and is listed with them as a duplicate" {
+  names = respelled(list_a(), 1, "ethanol")
+  places = prefixsort.correct(names, places_of_a(), 1)
+  expect pairs(places) == [(2, 0), (5, 0), (0, 3), (1, 7), (3, 7), (4, 0)]
+  expect prefixsort.duplicates(names, places) == [prefixsort.Range { start: 2, end: 5 }]
 }
 
 test "a batch stays unadded, and can be added afterwards" {
@@ -54,10 +61,10 @@ test "a batch stays unadded, and can be added afterwards" {
 }
 
 test "a corrected name can have any bytes" {
-  var names: List<List<u8>> = [[0xFF], [0xFF, 0xFF], [0xFE, 0xFF], [0xFF, 0], [0xFE]]
-  places = prefixsort.sort_by(names, name => name[..])
+  var names = high_names()
+  places = prefixsort.sort_by(names, bytes_of)
   names[4] = [0xFF, 0, 0]
-  expect pairs(prefixsort.correct_by(names, places, 4, name => name[..]))
+  expect pairs(prefixsort.correct_by(names, places, 4, bytes_of))
     == [(2, 0), (0, 0), (3, 1), (4, 2), (1, 1)]
 }
 
@@ -83,17 +90,14 @@ test "correcting refuses the places that adding refuses" {
 }
 
 test "every correction of every list of up to four short names agrees with the plain sort" {
-  choices: List<List<u8>> = [[], [0], [255], [0, 0], [0, 255], [0, 0, 0]]
   count = each(1..=4)
-  for number in 0..choices.size.pow(count) {
-    before = List.filled_by(count, at => choices[number / choices.size.pow(at) % choices.size])
+  for before in short_lists(count) {
     places = places_of(plain.sort(before))
     for edited in 0..count {
       var names = copy before
-      for name in choices {
+      for name in short_names {
         names[edited] = name
-        expect pairs(prefixsort.correct_by(names, places, edited, item => item[..]))
-          == plain.sort(names)
+        expect pairs(prefixsort.correct_by(names, places, edited, bytes_of)) == plain.sort(names)
       }
     }
   }
@@ -107,7 +111,7 @@ test "corrections that are reported in turn give what one sort gives" (seed: u64
   for spelling in spellings[count..] {
     edited = rng.below(count)
     names[edited] = spelling
-    places = prefixsort.correct_by(names, places, edited, name => name[..])
+    places = prefixsort.correct_by(names, places, edited, bytes_of)
     expect pairs(places) == plain.standard_sort(names[..count])
   }
 }
@@ -120,7 +124,7 @@ test "with damaged places, correcting refuses or moves just one name" (seed: u64
   names = relatives(seed, count)
   places = damaged(seed, places_of(plain.standard_sort(names)))
   for edited in 0..min(names.size, 20) {
-    moved = prefixsort.correct_by(names, places, edited, name => name[..]) catch refusal {
+    moved = prefixsort.correct_by(names, places, edited, bytes_of) catch refusal {
       expect (refusal is :out_of_order) == has_each_index(places, count)
       continue
     }

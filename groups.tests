@@ -3,7 +3,7 @@ import ./helpers { relatives }
 import ./plain
 
 // Returns each entry's index and shared length, and checks the byte in its key.
-fn pairs(names: [List<u8>], run: [Entry]) -> List<(Int, Int)> {
+fn checked_pairs(names: [List<u8>], run: [Entry]) -> List<(Int, Int)> {
   run.map(entry => {
     expect entry.key == key_at(names[entry.index], shared_length(entry.key))
     (Int(entry.index), Int(shared_length(entry.key)))
@@ -25,7 +25,7 @@ test "lanes agree with the plain sort, whatever is skipped or out of reach" (
 ) {
   names = after_stem(seed, Int(count) + 1, Int(skip) + rest)
   var cache = Cache.new()
-  expect pairs(names, sort_in_lanes(borrowed(names), skip, edit cache)) == plain.sort(names)
+  expect checked_pairs(names, sort_in_lanes(borrowed(names), skip, edit cache)) == plain.sort(names)
 }
 
 test "names that only differ after a zero, or past the reach, are sorted by their text" {
@@ -33,20 +33,20 @@ test "names that only differ after a zero, or past the reach, are sorted by thei
   tails: List<List<u8>> = [[0, 2], [1], [0], [], [0, 1], [2, 2], [0, 0], [], [2, 1], [0, 1]]
   names = tails.map(tail => stem + tail) + [[u8('B')], [u8('D')]]
   var cache = Cache.new()
-  expect pairs(names, sort_in_lanes(borrowed(names), 0, edit cache)) == plain.sort(names)
+  expect checked_pairs(names, sort_in_lanes(borrowed(names), 0, edit cache)) == plain.sort(names)
 }
 
 test "a group that's too large for the cache is sorted in parts" {
   names = relatives(3, 100)
   var cache = Cache.new()
   run = sort_in_parts(borrowed(names), 0, edit cache, each(33, 50, 99))
-  expect pairs(names, run) == plain.sort(names)
+  expect checked_pairs(names, run) == plain.sort(names)
 }
 
 test "groups on both sides of the least for lanes agree with the plain sort" {
   names = after_stem(4, each(least_for_lanes - 1, least_for_lanes), 40)
   var cache = Cache.new()
-  expect pairs(names, sort(borrowed(names), edit cache)) == plain.sort(names)
+  expect checked_pairs(names, sort(borrowed(names), edit cache)) == plain.sort(names)
 }
 
 test "only a stem that's worth it is skipped" {
@@ -59,7 +59,7 @@ test "only a stem that's worth it is skipped" {
 test "names that are in order are a run as they stand" (seed: u64, count: u8) {
   names = relatives(seed, count).sorted()
   run = run_if_sorted(borrowed(names)) else panic("the names were sorted")
-  expect pairs(names, run) == plain.sort(names)
+  expect checked_pairs(names, run) == plain.sort(names)
 }
 
 test "one name out of order is noticed, even if it's only a prefix of the one before" {
@@ -72,7 +72,7 @@ test "names with several stems that are longer than the reach agree with the pla
   tails = relatives(5, 2 * least_for_lanes)
   names = List.filled_by(tails.size, at => List.filled(reach + 9, u8(1 + at % 2)) + tails[at])
   var cache = Cache.new()
-  expect pairs(names, sort(borrowed(names), edit cache)) == plain.sort(names)
+  expect checked_pairs(names, sort(borrowed(names), edit cache)) == plain.sort(names)
 }
 
 // The names are short and come in long rising runs, so that this many are quick to sort.
@@ -81,7 +81,8 @@ test "groups that just fill the cache or a slot's index, or just don't, agree wi
   count = each(capacity, capacity + 1, index_limit, index_limit + 1)
   names = List.filled_by(count, at => u16(at % 30_000 + 0x101).be_bytes().map(byte => max(byte, 1)))
   var cache = Cache.new()
-  expect pairs(names, sort_after(borrowed(names), 0, edit cache)) == plain.standard_sort(names)
+  expect checked_pairs(names, sort_after(borrowed(names), 0, edit cache))
+    == plain.standard_sort(names)
 }
 
 test "one wide name halves the names that are cached at once, and changes no answer" {
@@ -91,7 +92,8 @@ test "one wide name halves the names that are cached at once, and changes no ans
   var names = List.filled_by(count, at => u16(at + 0x101).be_bytes().map(byte => max(byte, 1)))
   names[9] = List.filled(size, u8('C'))
   var cache = Cache.new()
-  expect pairs(names, sort_after(borrowed(names), 0, edit cache)) == plain.standard_sort(names)
+  expect checked_pairs(names, sort_after(borrowed(names), 0, edit cache))
+    == plain.standard_sort(names)
 
   // The cache still has the last part.
   last_part = if count > half and size >= wide_size { 1 } else { count }

@@ -29,6 +29,24 @@ pub fn places_of_a() -> List<Place> { places_of([(2, 0), (5, 0), (1, 3), (0, 5),
 
 pub fn list_b() -> List<Str> { list_a() + ["ethanol", "ethanal", "", "methanol"] }
 
+// Names at the top of the order, of which some are prefixes of others.
+pub fn high_names() -> List<List<u8>> { [[0xFF], [0xFF, 0xFF], [0xFE, 0xFF], [0xFF, 0], [0xFE]] }
+
+pub const short_names: List<List<u8>> = [[], [0], [255], [0, 0], [0, 255], [0, 0, 0]]
+
+// Returns every list of `count` of the short names.
+pub fn short_lists(count: Size) -> List<List<List<u8>>> {
+  choices = short_names.size
+  List.filled_by(choices.pow(count), number => {
+    List.filled_by(count, at => short_names[number / choices.pow(at) % choices])
+  })
+}
+
+// A record that's sorted by one of its fields.
+pub data Compound { name: Text, grams: Int = 1 }
+
+pub fn name_of(compound: Compound) -> [u8] { compound.name.bytes }
+
 // Makes a few changes of the kinds that saved places could suffer. Now and then they cancel out.
 pub fn damaged(seed: u64, take places: List<Place>) -> List<Place> {
   if places.is_empty() { return places }

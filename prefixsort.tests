@@ -1,8 +1,8 @@
-import ./helpers { pairs, relatives }
+import ./helpers { Compound, name_of, pairs, relatives, short_lists }
 import ./plain
 
 fn agrees_with_plain(names: [List<u8>]) -> Bool {
-  pairs(sort_by(names, name => name[..])) == plain.sort(names)
+  pairs(sort_by(names, helpers.bytes_of)) == plain.sort(names)
 }
 
 test "names come back in order, each with what it shares with the one before" {
@@ -22,7 +22,7 @@ test "empty names, duplicates and prefixes are all kept, and equal ones stay in 
 
 test "a zero byte isn't the end of a name" {
   names: List<List<u8>> = [[7, 0, 0], [7], [7, 0], [0], []]
-  expect pairs(sort_by(names, name => name[..])) == [(4, 0), (3, 0), (1, 0), (2, 1), (0, 2)]
+  expect pairs(sort_by(names, helpers.bytes_of)) == [(4, 0), (3, 0), (1, 0), (2, 1), (0, 2)]
 }
 
 test "text is compared by its bytes, so a shared length can end inside a character" {
@@ -36,11 +36,9 @@ test "a shared length can be longer than 16 bits hold" {
   expect pairs(sort_by(names, name => name.bytes)) == [(2, 0), (1, 80_000), (0, 80_000)]
 }
 
-data Compound { name: Text, grams: Int }
-
 test "records are sorted by a field" {
   shelf = [Compound { name: "toluene", grams: 5 }, Compound { name: "thymol", grams: 9 }]
-  expect pairs(sort_by(shelf, compound => compound.name.bytes)) == [(1, 0), (0, 1)]
+  expect pairs(sort_by(shelf, name_of)) == [(1, 0), (0, 1)]
 }
 
 test "spans of one buffer are sorted where they lie" {
@@ -50,11 +48,7 @@ test "spans of one buffer are sorted where they lie" {
 }
 
 test "every list of five short names agrees with the plain sort" {
-  choices: List<List<u8>> = [[], [0], [255], [0, 0], [0, 255], [0, 0, 0]]
-  for number in 0..choices.size.pow(5) {
-    names = List.filled_by(5, at => choices[number / choices.size.pow(at) % choices.size])
-    expect agrees_with_plain(names)
-  }
+  for names in short_lists(5) { expect agrees_with_plain(names) }
 }
 
 test "any names agree with the plain sort" (names: List<List<u8>>) {
@@ -71,7 +65,7 @@ test "closely related names agree with the plain sort" (seed: u64, count: u8) {
 
 // The plain sort would take too long on these, so the standard one gives the order.
 fn expect_standard_order(names: [List<u8>]) {
-  expect pairs(sort_by(names, name => name[..])) == plain.standard_sort(names)
+  expect pairs(sort_by(names, helpers.bytes_of)) == plain.standard_sort(names)
 }
 
 test "lists on both sides of the size of a bucket agree with the standard sort" {

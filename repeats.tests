@@ -1,4 +1,7 @@
-import ./helpers { damaged, list_a, list_b, places_of, places_of_a, places_of_ethanol, relatives }
+import ./helpers {
+  bytes_of, damaged, high_names, list_a, list_b, places_of, places_of_a, places_of_ethanol,
+  relatives,
+}
 import ./plain
 import ./prefixsort { duplicates, duplicates_by }
 
@@ -19,9 +22,9 @@ test "with no places, every name is in the batch, so there are no duplicates" {
 }
 
 test "a prefix of a name isn't a duplicate of it" {
-  names: List<List<u8>> = [[0xFF], [0xFF, 0xFF], [0xFE, 0xFF], [0xFF, 0], [0xFE]]
-  places = prefixsort.sort_by(names, name => name[..])
-  expect duplicates_by(names, places, name => name[..]).is_empty()
+  names = high_names()
+  places = prefixsort.sort_by(names, bytes_of)
+  expect duplicates_by(names, places, bytes_of).is_empty()
 }
 
 test "a capital or a trailing space makes a different name" {
@@ -54,7 +57,7 @@ test "listing duplicates refuses more places than names, and an index in the bat
 test "the duplicates agree with the plain list" (seed: u64, count: u8) {
   names = relatives(seed, count / 2)
   places = places_of(plain.sort(names))
-  expect bounds(duplicates_by(names, places, name => name[..])) == plain.duplicates(names)
+  expect bounds(duplicates_by(names, places, bytes_of)) == plain.duplicates(names)
 }
 
 test "with damaged places, the duplicates are refused or are ranges of them" (
@@ -63,6 +66,6 @@ test "with damaged places, the duplicates are refused or are ranges of them" (
 ) {
   names = relatives(seed, count)
   places = damaged(seed, places_of(plain.sort(names)))
-  ranges = duplicates_by(names, places, name => name[..]) catch _ { return }
+  ranges = duplicates_by(names, places, bytes_of) catch _ { return }
   expect ranges.all(range => range.start < range.end <= places.size)
 }

@@ -1,6 +1,6 @@
 import ./helpers {
-  Reader, Reads, damaged, list_a, list_b, noted, places_of, places_of_a, places_of_ethanol,
-  relatives,
+  Reader, Reads, bytes_of, damaged, high_names, list_a, list_b, noted, places_of, places_of_a,
+  places_of_ethanol, relatives,
 }
 import ./plain
 import ./prefixsort { find, find_by, find_prefix, find_prefix_by }
@@ -43,11 +43,11 @@ test "a prefix gives the names that begin with it" {
 }
 
 test "a prefix can end in the greatest byte, or in a zero" {
-  names: List<List<u8>> = [[0xFF], [0xFF, 0xFF], [0xFE, 0xFF], [0xFF, 0], [0xFE]]
-  places = prefixsort.sort_by(names, name => name[..])
-  expect numbers(find_prefix_by(names, places, [0xFF], name => name[..])) == (2, 5, 1)
-  expect numbers(find_prefix_by(names, places, [0xFE, 0xFF], name => name[..])) == (1, 2, 2)
-  expect numbers(find_prefix_by(names, places, [0xFF, 0], name => name[..])) == (3, 4, 2)
+  names = high_names()
+  places = prefixsort.sort_by(names, bytes_of)
+  expect numbers(find_prefix_by(names, places, [0xFF], bytes_of)) == (2, 5, 1)
+  expect numbers(find_prefix_by(names, places, [0xFE, 0xFF], bytes_of)) == (1, 2, 2)
+  expect numbers(find_prefix_by(names, places, [0xFF, 0], bytes_of)) == (3, 4, 2)
 }
 
 test "a lookup refuses more places than names" {
@@ -83,9 +83,8 @@ test "lookups agree with the plain ones" (seed: u64, count: u8) {
   names = relatives(seed, Int(count) + 10)
   places = places_of(plain.sort(names[..count]))
   for query in names.last_items(20) {
-    expect numbers(find_by(names, places, query, name => name[..]))
-      == plain.find(names[..count], query)
-    expect numbers(find_prefix_by(names, places, query, name => name[..]))
+    expect numbers(find_by(names, places, query, bytes_of)) == plain.find(names[..count], query)
+    expect numbers(find_prefix_by(names, places, query, bytes_of))
       == plain.find_prefix(names[..count], query)
   }
 }
@@ -95,7 +94,7 @@ test "with damaged places, a lookup refuses or gives a range of them" (seed: u64
   places = damaged(seed, places_of(plain.sort(names)))
   for query in names {
     for end in [Edge.end_of_name, :end_of_prefix] {
-      found = look_up(names, name => name[..], places, query, end) catch _ { continue }
+      found = look_up(names, bytes_of, places, query, end) catch _ { continue }
       expect found.range.start <= found.range.end <= places.size and found.matched <= query.size
     }
   }
