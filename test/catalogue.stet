@@ -5,10 +5,9 @@
 import ../prefixsort { Place }
 import ../adding { parts_per_batch }
 import ../bench/samples
-import ./support/checks { Fault }
+import ./support/checks { Fault, Meter }
 
 const count = 10_000_000
-const bytes_per_place = 16
 
 // This batch takes the most memory to insert. With one more name, the list is sorted afresh.
 const largest_inserted = count / (parts_per_batch - 1)
@@ -18,38 +17,27 @@ fn main() {
   var names = text.lines()
 
   // This comes before the sort, whose own peak would otherwise hide part of what the others take.
-  peak_before = checks.peak_memory()
+  var meter = Meter.new()
   places = prefixsort.sort(names[..count])
-  peak_with_places = peak_before + count * bytes_per_place
 
   // The last name in the order becomes a duplicate of the first, so that it passes all the others.
   edited = places[count - 1].index
   old_spelling = replace(edit names[edited], names[places[0].index])
-  check_answer(
-    "1 corrected",
-    names[..count],
-    prefixsort.correct(names, places, edited),
-    peak_with_places,
-  )
+  check_answer("1 corrected", names[..count], prefixsort.correct(names, places, edited), edit meter)
   names[edited] = old_spelling
 
   for size in [100, largest_inserted, largest_inserted + 1] {
     (load, whole) = ("{size} added", names[..count + size])
     added = prefixsort.add(whole, places)
-    check_answer(load, whole, added, peak_with_places)
+    check_answer(load, whole, added, edit meter)
     if whole.size == names.size { check_requests(load, whole, added) }
   }
 }
 
-fn check_answer(load: Str, names: [Str], places: [Place], peak_before: Int) {
-  growth = checks.peak_memory() - peak_before
-  Console.print("{load}: the peak grew by {growth >> 20} MiB")
-
-  if growth > checks.memory_limit(names.size) {
-    fail Fault { load, what: "the request took too much memory" }
-  }
-
-  if checks.find_fault(names, places) is some(what) { fail Fault { load, what } }
+fn check_answer(load: Str, names: [Str], places: [Place], edit meter: Meter) {
+  Console.print("{load}: with the old places, the peak grew by {meter.growth() >> 20} MiB")
+  meter.check(load, names.size, old_count: count)
+  checks.check_places(load, names, places)
 }
 
 fn check_requests(load: Str, names: [Str], places: [Place]) {

@@ -34,7 +34,7 @@ fn sort_on(count: Int) {
   for size in [1_000_000, 30_000] {
     for order in Order.all {
       text = library.lines(order, size)
-      checks.check("{order.name} on {count} cores", text.lines())
+      checks.check_sort("{order.name} on {count} cores", text.lines())
     }
   }
 }

@@ -11,5 +11,5 @@ fn main() {
   var names = text.lines()
   for index in sampling.first_sample(names.size, block_size_for(names.size)) { names[index] = "" }
 
-  checks.check("with the sample emptied", names)
+  checks.check_sort("with the sample emptied", names)
 }

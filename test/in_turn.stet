@@ -6,7 +6,7 @@ import random
 import tasks
 import ../adding { parts_per_batch }
 import ../prefixsort { Place }
-import ./support/checks { Fault }
+import ./support/checks { Fault, Meter }
 import ./support/hostile { Recipe }
 
 // A number is how many of the names the request is given.
@@ -15,7 +15,6 @@ type Request = sort(Size) | add(Size) | correct
 // The names defeat the sample of a sort of each of the `defeated` sizes.
 data Load { recipe: Recipe, defeated: List<Size>, requests: List<Request> }
 
-const bytes_per_place = 16
 const drawn_count = 36
 
 fn loads() -> List<Load> {
@@ -158,10 +157,9 @@ fn measure(title: Str, load: Load) {
   names.reserve(load.recipe.count)
   for name in text.words() { names.push(name) }
 
-  peak_before = checks.peak_memory()
-  var places = List<Place>(), limit = 0, least_spare = Int.max_value()
+  var meter = Meter.new(), places = List<Place>(), least_spare = Int.max_value()
   for request in load.requests {
-    old_places = places.size * bytes_per_place
+    old_count = places.size
     places = match request {
       :sort(count) => prefixsort.sort(names[..count])
       :add(count) => prefixsort.add(names[..count], places)
@@ -172,18 +170,10 @@ fn measure(title: Str, load: Load) {
       }
     }
 
-    // The peak may be that of an earlier request, which had a higher limit.
-    limit = max(limit, old_places + checks.memory_limit(places.size))
-    spare = limit - (checks.peak_memory() - peak_before)
-    if spare < 0 {
-      fail Fault { load: title, what: "{request} took {(-spare) >> 10} KiB too much" }
-    }
-
+    spare = meter.check("{title}, {request}", places.size, old_count)
     least_spare = min(least_spare, spare)
   }
 
   Console.print("{title}: {least_spare >> 10} KiB to spare")
-  if checks.find_fault(names[..places.size], places) is some(what) {
-    fail Fault { load: title, what }
-  }
+  checks.check_places(title, names[..places.size], places)
 }

@@ -64,7 +64,7 @@ fn measure(shape: Shape, buckets: Buckets) {
   var names = List<Str>()
   names.reserve(count)
   for name in text.words() { names.push(name) }
-  checks.check("{shape.name} in {buckets.name} buckets", names)
+  checks.check_sort("{shape.name} in {buckets.name} buckets", names)
 }
 
 // Each name begins with its family's number. If the sampled names are just those numbers, each

@@ -16,4 +16,4 @@ fn main() {
   }
 }
 
-fn check(load: Str, text: Str) { checks.check(load, text.lines()) }
+fn check(load: Str, text: Str) { checks.check_sort(load, text.lines()) }
