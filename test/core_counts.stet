@@ -2,27 +2,13 @@
 // all of them. A count above the machine's own gives no more threads than that one does.
 
 import cores
-import exec
 import ../bench/library { Order }
 import ./support/checks { Fault }
+import ./support/children
 
 fn main() {
-  if not Env.args().is_empty() {
-    return sort_on(Env.get("STET_CORES")?.to_int() else panic("the parent sets it"))
-  }
-
-  counts: List<Literal> = ["1", "2", "3", "7", "16"]
-  for count in counts {
-    start = exec.Start {
-      settings: [exec.EnvVar { name: "STET_CORES", value: "{count}" }],
-      output: :inherit,
-      error: :inherit,
-    }
-
-    if exec.run("/proc/self/exe child", start).code() != 0 {
-      fail Fault { load: "{count} cores", what: "the run failed" }
-    }
-  }
+  if children.own_number() is none { return children.run(core_counts: ["1", "2", "3", "7", "16"]) }
+  sort_on(Env.get("STET_CORES")?.to_int() else panic("the parent sets it"))
 }
 
 fn sort_on(count: Int) {

@@ -1,12 +1,11 @@
 // Checks the memory that requests take when one process makes several in turn. It uses one core,
 // where the limit is tightest. A peak never falls, so each load gets a process of its own.
 
-import exec
 import random
-import tasks
 import ../adding { parts_per_batch }
 import ../prefixsort { Place }
-import ./support/checks { Fault, Meter }
+import ./support/checks { Meter }
+import ./support/children
 import ./support/hostile { Recipe }
 
 // A number is how many of the names the request is given.
@@ -129,26 +128,8 @@ fn growth(first: Size, last: Size) -> List<Request> {
 }
 
 fn main() {
-  if Env.args() is [arg] {
-    number = arg.to_int() else panic("the parent gives a load's number")
-    return measure("load {number}", loads()[number])
-  }
-
-  numbers = List.filled_by(loads().size, number => number)
-  failures = tasks.map(numbers, max_tasks: 4, number => has_failed(number)).count(failed => failed)
-  if failures > 0 {
-    fail Fault { load: "{failures} of {numbers.size}", what: "the run failed" }
-  }
-}
-
-fn has_failed(number: Int) -> Bool {
-  start = exec.Start {
-    settings: [exec.EnvVar { name: "STET_CORES", value: "1" }],
-    output: :inherit,
-    error: :inherit,
-  }
-
-  exec.run("/proc/self/exe {number}", start).code() != 0
+  if children.own_number() is some(number) { return measure("load {number}", loads()[number]) }
+  children.run(core_counts: List.filled(loads().size, "1"), at_once: 4)
 }
 
 fn measure(title: Str, load: Load) {

@@ -1,11 +1,11 @@
 // Checks the memory that each core takes, on the kinds of names and buckets that need the most. A
 // peak never falls, so each list is sorted in a process of its own.
 
-import exec
 import random
 import ../sampling
 import ../sizes { block_size_for }
-import ./support/checks { Fault }
+import ./support/checks
+import ./support/children
 
 type Shape =
   | few_long  // One name in a thousand is long, which is enough to need every plane of the cache.
@@ -27,30 +27,13 @@ table count_for(shape: Shape, buckets: Buckets) -> Size {
 }
 
 fn main() {
-  if Env.get("LOAD") is some(load) {
-    [shape, buckets] = load.words().list() else panic("a load is two words")
-    return measure(
-      Shape.from_name(shape) else panic("the parent names a shape"),
-      Buckets.from_name(buckets) else panic("the parent names the buckets"),
-    )
+  loads = Shape.all.flat_map(shape => Buckets.all.map(buckets => (shape, buckets)))
+  if children.own_number() is some(number) {
+    (shape, buckets) = loads[number]
+    return measure(shape, buckets)
   }
 
-  shapes: List<Literal> = ["few_long", "nested", "all_long"]
-  bucketings: List<Literal> = ["even", "crowded", "single"]
-  for shape in shapes {
-    for buckets in bucketings {
-      load: Setting = "{shape} {buckets}"
-      start = exec.Start {
-        settings: [exec.EnvVar { name: "LOAD", value: load }],
-        output: :inherit,
-        error: :inherit,
-      }
-
-      if exec.run("/proc/self/exe", start).code() != 0 {
-        fail Fault { load: "{load}", what: "the run failed" }
-      }
-    }
-  }
+  children.run(core_counts: List.filled(loads.size, none))
 }
 
 // The lists get all their room at once. One that grew would raise the peak, and leave freed memory
