@@ -18,10 +18,10 @@ const drawn_count = 36
 
 fn loads() -> List<Load> {
   // Six crowded buckets, whose names look alike to the cache for turn after turn.
-  crowded = Recipe { count: 343_200, families: 6, in_order: 40, nested: 749, long: 1, tail: 70 }
+  crowded = Recipe { count: 343_200, families: 6, in_order: 40, nested: 749, tailed: 1, tail: 70 }
 
   // Just short numbers, in no order.
-  plain = Recipe { count: 3_000_000, families: 1, in_order: 0, nested: 0, long: 0, tail: 0 }
+  plain = Recipe { count: 3_000_000, families: 1, in_order: 0, nested: 0, tailed: 0, tail: 0 }
   [
     Load { recipe: crowded, defeated: [343_200], requests: [:sort(321_749), :add(343_200)] },
     Load {
@@ -40,7 +40,7 @@ fn loads() -> List<Load> {
 
 // The worst that a search over thousands of loads found, which README.md gives the figure for.
 fn hungriest_load() -> Load {
-  recipe = Recipe { count: 582_642, families: 10, in_order: 13, nested: 760, long: 0, tail: 0 }
+  recipe = Recipe { count: 582_642, families: 10, in_order: 13, nested: 760, tailed: 0, tail: 0 }
   defeating_each(recipe, [
     :sort(423_125),
     :sort(421_701),
@@ -89,7 +89,7 @@ fn drawn_recipe(count: Size, edit rng: random.Rng) -> Recipe {
     families: if rng.below(6) == 0 { 1 } else { count.ceil_div(rng.between(45_000, 66_000)) },
     in_order: rng.below(101) * rng.below(2),
     nested: if rng.below(4) == 0 { rng.below(900) } else { rng.between(720, 750) },
-    long: if rng.below(4) == 0 { 1000 } else { 1 },
+    tailed: if rng.below(4) == 0 { 1000 } else { 1 },
     tail: 16 * rng.between(1, 4),
   }
 }
@@ -134,9 +134,7 @@ fn main() {
 
 fn measure(title: Str, load: Load) {
   text = hostile.lines(load.recipe, load.defeated)
-  var names = List<Str>()
-  names.reserve(load.recipe.count)
-  for name in text.words() { names.push(name) }
+  var names = hostile.names_in(text, load.recipe.count)
 
   var meter = Meter.new(), places = List<Place>(), least_spare = Int.max_value()
   for request in load.requests {

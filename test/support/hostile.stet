@@ -11,7 +11,7 @@ pub data Recipe {
   families: Size,
   in_order: Int,  // The percentage of names that lie with their family, which makes long pieces.
   nested: Int,    // How many in a thousand look alike to the cache for yet another turn.
-  long: Int,      // How many in a thousand have a tail.
+  tailed: Int,    // How many in a thousand have a tail.
   tail: Size,     // Its length, in groups of four bytes.
 }
 
@@ -41,6 +41,14 @@ pub fn lines(recipe: Recipe, sizes: [Size]) -> Text {
   text
 }
 
+// Splits that text into its `count` names. This list gets all its room at once too.
+pub fn names_in(text: Str, count: Size) -> List<Str> {
+  var names = List<Str>()
+  names.reserve(count)
+  for name in text.words() { names.push(name) }
+  names
+}
+
 fn add_name(recipe: Recipe, index: Size, edit rng: random.Rng, edit text: Text) {
   family = if rng.below(100) < recipe.in_order {
     index * recipe.families / recipe.count
@@ -55,7 +63,7 @@ fn add_name(recipe: Recipe, index: Size, edit rng: random.Rng, edit text: Text) 
   }
 
   text.add_int(rng.below(1_000_000))
-  if rng.below(1000) < recipe.long {
+  if rng.below(1000) < recipe.tailed {
     for _ in 0..recipe.tail { text.add("-CH2") }
   }
 }
