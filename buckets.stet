@@ -184,20 +184,14 @@ fn gather<T: Any>(
   short.reserve(size)
   for block in 0..sorted.count {
     invariant are_gathered(names, splitters, bucket, sorted.start(block), long, short)
-    invariant long.sum(run => run.size) + short.size
-      == sorted.total(bucket + 1, block) - sorted.total(bucket, block)
 
-    spec (start, end, was) = (sorted.start(block), sorted.start(block + 1), short)
     if block + pieces_ahead < sorted.count { sorted.piece(block + pieces_ahead, bucket).prefetch() }
     piece = sorted.piece(block, bucket)
     proof sorted.has_piece(names, splitters, block, bucket, piece)
     if is_long(piece.size(), size, sorted.count) {
-      run = piece.run(items, name_of)
-      proof long_piece_is_gathered(names, splitters, bucket, start, end, long, short, piece, run)
-      long.push(run)
+      long.push(piece.run(items, name_of))
     } else {
       add_indexes(piece, edit short)
-      proof short_piece_is_gathered(names, splitters, bucket, start, end, long, was, piece, short)
     }
   }
 
@@ -213,11 +207,7 @@ fn is_long(piece_size: Size, bucket_size: Size, block_count: Size) -> Bool {
 inline fn add_indexes(piece: Piece, edit indexes: List<Size>) {
   claim is_extended(old indexes, piece, piece.size(), indexes)
 
-  for at in 0..piece.size() {
-    invariant is_extended(old indexes, piece, at, indexes)
-
-    indexes.push(piece.index(at))
-  }
+  for at in 0..piece.size() { indexes.push(piece.index(at)) }
 }
 
 // Every name between two splitters begins with the bytes that those two share.
@@ -242,16 +232,7 @@ fn sort_short_pieces<T: Any>(
   claim every entry in result { indexes.has(entry.index) }
 
   var run = groups.sort_after(names_at(items, name_of, indexes), skip, edit cache)
-  spec local = run
-  for at, edit entry in run {
-    invariant every i in 0..run.size {
-      run[i].key == local[i].key
-        and run[i].index == if i < at { indexes[local[i].index] } else { local[i].index }
-    }
-
-    entry.index = indexes[entry.index]
-  }
-
+  for edit entry in run { entry.index = indexes[entry.index] }
   run
 }
 

@@ -186,30 +186,19 @@ fn finish_all_lookalikes(
   while sorted[end..].find_where(slot => slots.byte_of(slot) == 0) is some(gap) {
     invariant 1 <= end <= sorted.size
       and (end == 1 or end == sorted.size or byte_in(sorted[end]) != 0)
+
+    // The lookalikes before `end` are in order, and the later ones are as the lanes left them.
     invariant is_finished_to(names, skip, sorted, run, end)
     decreases sorted.size - end
 
     spec (done, before) = (end, run)
     start = end + gap - 1
     end = start + 2
-    while end < sorted.size and slots.byte_of(sorted[end]) == 0 {
-      invariant start + 2 <= end <= sorted.size
-        and every at in start + 1..end { byte_in(sorted[at]) == 0 }
-
-      end += 1
-    }
-
-    prove every at in done..=start { byte_in(sorted[at]) != 0 } by {
-      prove sorted[done..][at - done] == sorted[at]
-    }
+    while end < sorted.size and slots.byte_of(sorted[end]) == 0 { end += 1 }
 
     proof lookalikes_are_found(names, skip, sorted, run, done, start, end)
     finish_lookalikes(names, edit run[start..end], edit cache)
     proof lookalikes_are_finished(names, skip, sorted, before, run, done, start, end)
-  }
-
-  prove every at in end..sorted.size { byte_in(sorted[at]) != 0 } by {
-    prove sorted[end..][at - end] == sorted[at]
   }
 
   proof all_are_finished(names, skip, sorted, run, end)

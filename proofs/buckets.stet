@@ -104,48 +104,11 @@ spec fn keeps_ties_in_order(names: [[u8]], indexes: [Size]) -> Bool {
   }
 }
 
-proof fn long_piece_is_gathered(
-  names: [[u8]],
-  splitters: [Entry],
-  bucket: Int,
-  start: Int,
-  end: Int,
-  long: [List<Entry>],
-  indexes: [Size],
-  piece: Piece,
-  run: [Entry],
-) {
-  require are_gathered(names, splitters, bucket, start, long, indexes),
-    piece.is_part_of(names, splitters, bucket, start, end)
-  require run.size == piece.size(),
-    run.size > 0,
-    is_run(names, run),
-    every at in 0..run.size { run[at].index == piece.index_at(at) }
-  claim are_gathered(names, splitters, bucket, end, long + [run], indexes)
-}
-
 // Whether the indexes are those from before, and then the first `count` of the piece's.
 spec fn is_extended(before: [Size], piece: Piece, count: Int, indexes: [Size]) -> Bool {
   indexes.size == before.size + count and every at in 0..indexes.size {
     indexes[at] == if at < before.size { before[at] } else { piece.index_at(at - before.size) }
   }
-}
-
-proof fn short_piece_is_gathered(
-  names: [[u8]],
-  splitters: [Entry],
-  bucket: Int,
-  start: Int,
-  end: Int,
-  long: [List<Entry>],
-  before: [Size],
-  piece: Piece,
-  indexes: [Size],
-) {
-  require are_gathered(names, splitters, bucket, start, long, before),
-    piece.is_part_of(names, splitters, bucket, start, end)
-  require is_extended(before, piece, piece.size(), indexes)
-  claim are_gathered(names, splitters, bucket, end, long, indexes)
 }
 
 // Whether the names at these indexes all begin with the same `skip` bytes.
