@@ -1,6 +1,6 @@
 import system { FakeStdout }
+import ./readme
 
-const readme: [u8] = embed "../README.md"
 const source: [u8] = embed "changes.stet"
 
 fn output() -> Text {
@@ -16,13 +16,4 @@ test "the demo corrects the name that it looked up, drops a duplicate and adds a
   ]
 }
 
-test "README.md shows the demo and its output as they are" {
-  program = source.cut_bytes("import prefixsort\n").1 else panic("the demo imports the package")
-  expect readme.contains(concat([
-    "import lab/prefixsort\n",
-    program,
-    "```\n```\n",
-    output(),
-    "```",
-  ]))
-}
+test "README.md shows the demo and its output as they are" { expect readme.shows(source, output()) }
