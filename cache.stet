@@ -30,21 +30,6 @@ pub const capacity = 27 * 1024
 // A name is wide if it has this many bytes to cache, and so needs over half of the planes.
 pub const wide_size = plane_count / 2 * line_size
 
-// Returns how many of these names can be cached at once, without the first `skip` bytes of each.
-// One wide name makes its whole group use the later planes, so half as many fit in the same memory.
-pub fn room_for(names: [[u8]], skip: Size) -> Size {
-  claim has_room(names, skip, result) and (result > 0 or names.is_empty())
-
-  if names.size <= capacity / 2 { return names.size }
-  if names.all(name => name.size - skip < wide_size) { capacity } else { capacity / 2 }
-}
-
-// Whether any `count` of these names fit in a cache.
-pub spec fn has_room(names: [[u8]], skip: Int, count: Int) -> Bool {
-  count <= capacity / 2
-    or (count <= capacity and every name in names { name.size - skip < wide_size })
-}
-
 // How many names ahead their text is prefetched.
 const lookahead = 24
 
@@ -66,6 +51,21 @@ pub fn Cache.with_full_room() -> Cache {
   var bytes = List<u8>()
   bytes.reserve(plane_count * (capacity / 2 + 1) * line_size)
   Cache { bytes }
+}
+
+// Returns how many of these names can be cached at once, without the first `skip` bytes of each.
+// One wide name makes its whole group use the later planes, so half as many fit in the same memory.
+pub fn room_for(names: [[u8]], skip: Size) -> Size {
+  claim has_room(names, skip, result) and (result > 0 or names.is_empty())
+
+  if names.size <= capacity / 2 { return names.size }
+  if names.all(name => name.size - skip < wide_size) { capacity } else { capacity / 2 }
+}
+
+// Whether any `count` of these names fit in a cache.
+pub spec fn has_room(names: [[u8]], skip: Int, count: Int) -> Bool {
+  count <= capacity / 2
+    or (count <= capacity and every name in names { name.size - skip < wide_size })
 }
 
 // Returns where a name's line begins in `bytes`. A plane's first line is spare.
